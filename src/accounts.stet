@@ -1,0 +1,53 @@
+// Joining, logging in, and the roles that the administrator hands out.
+import error
+import json { Json }
+import server/http { Anyone, NoLimit, Request, Response, SignedIn, Staff }
+import server/members
+import server/verbs { Verbs }
+import ./state { database, Role }
+
+pub fn add_routes(edit router: http.Router<Text>) {
+  router.write("POST /logout", log_out)
+  router.write("PUT /people/:id/role", set_role)
+  router.write("DELETE /people/:id/role", remove_role)
+
+  // These hash a password, so they get a longer time limit.
+  router.with(members.slow, group => {
+    group.write("POST /join", join)
+    group.write("POST /login", log_in)
+  })
+}
+
+// server/members limits the rate of these two itself.
+fn join(_: Anyone<NoLimit>, request: Request) -> Response {
+  members.sign_up_by_name(request, database)
+}
+
+fn log_in(_: Anyone<NoLimit>, request: Request) -> Response {
+  members.log_in_by_name(request, database)
+}
+
+fn log_out(caller: SignedIn<Text>, request: Request) -> Response {
+  members.log_out(request, caller, database)
+}
+
+data NewRole is Json { role: Role }
+
+fn set_role(admin: Staff<Text>, request: Request, id: Str, new: NewRole) -> Response {
+  database.write(request, admin, (state, tx) => {
+    _ = error.found(tx.members.get(id))
+    state.roles.put(id, new.role)
+    tx.withhold_stored_responses(id)
+    http.empty(204)
+  })
+}
+
+// Accounts are never deleted, since measurements and decisions name who made them.
+fn remove_role(admin: Staff<Text>, request: Request, id: Str) -> Response {
+  database.write(request, admin, (state, tx) => {
+    _ = error.found(tx.members.get(id))
+    state.roles.remove(id)
+    tx.withhold_stored_responses(id)
+    http.empty(204)
+  })
+}

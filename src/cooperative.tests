@@ -1,0 +1,32 @@
+// Helpers for tests that run the real server on a simulated network, disk and clock. That clock
+// starts on 2027-03-01.
+import json
+import server/scenarios { TestClient, anonymous, as_user }
+import ./main
+
+pub fn with_server(scene: fn()) {
+  scenarios.run(
+    main.main,
+    settings: ["ADMIN_NAME=admin", "ADMIN_PASSWORD=admin long secret"],
+    scene,
+  )
+}
+
+pub data Person { id: Text, client: TestClient }
+
+pub fn join(name: Str) -> Person {
+  reply = anonymous().post("/join", "name={name}&password={name}+long+secret", :form)
+  Person { id: reply.text_at("id"), client: as_user(name).with_login(reply) }
+}
+
+pub fn logged_in(name: Str) -> TestClient {
+  reply = anonymous().post("/login", "name={name}&password={name}+long+secret", :form)
+  as_user(name).with_login(reply)
+}
+
+pub fn appoint(admin: TestClient, name: Str, role: Str) -> Person {
+  person = join(name)
+  body = json.object().put("role", role).finish()
+  expect admin.put("/people/{person.id}/role", body).status() == 204
+  person
+}

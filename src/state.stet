@@ -1,0 +1,31 @@
+// The stored data, and the rules that every change to it has to keep.
+import json { Json }
+import server/saved_state { Tx }
+import server/store
+
+pub type Role = technician | agronomist | farmer
+pub Role is Json
+
+// The administrator's rank in server/members. It lets them hand out roles, and nothing else.
+pub const admin_rank = 1
+
+pub type State {
+  // By member id. Someone who has joined but has no role can't see or do anything.
+  pub roles: store.Table<Text, Role> = store.Table(),
+}
+
+pub State is store.Tables
+
+pub const database = saved_state.Database<State>.new()
+
+pub State is saved_state.Stored {
+  keeps_members = true
+
+  fn rules(before: State, after: State, edit tx: Tx) {
+    // A new table won't compile until it's listed here.
+    State { roles } = after
+
+    by_admin = roles.all_changes(before.roles, (_, _, _) => tx.role >= admin_rank)
+    tx.guard_rule("only the administrator changes roles", by_admin)
+  }
+}

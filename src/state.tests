@@ -1,0 +1,23 @@
+// These tests break each rule in `State.rules` on purpose. The routes never do, so nothing else
+// would notice if a rule were weakened or removed.
+
+fn staffed() -> State {
+  var state = State {}
+  state.roles.put("tom", :technician)
+  state.roles.put("ada", :agronomist)
+  state.roles.put("fay", :farmer)
+  state
+}
+
+// Returns the name of the rule that stops `user_id` from making this edit, if any does.
+fn broken_rule(before: State, user_id: Str, make_edit: fn(edit State)) -> Text? {
+  var after = copy before, tx = saved_state.fake_tx(user_id, Moment.epoch())
+  make_edit(edit after)
+  saved_state.run_rules(before, after, edit tx)
+  tx.broken_rule.map(broken => "{broken.text()}")
+}
+
+test "nobody promotes themselves" {
+  expect broken_rule(staffed(), "tom", state => state.roles.put("tom", :agronomist))
+    == "only the administrator changes roles"
+}
