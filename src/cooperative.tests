@@ -30,3 +30,29 @@ pub fn appoint(admin: TestClient, name: Str, role: Str) -> Person {
   expect admin.put("/people/{person.id}/role", body).status() == 204
   person
 }
+
+// Tom is a technician, Ada is an agronomist and Fay is a farmer.
+pub data Cooperative { admin: TestClient, tom: TestClient, ada: TestClient, fay: Person }
+
+pub fn with_cooperative(scene: fn(Cooperative)) {
+  with_server(() => {
+    admin = logged_in("admin")
+    scene(Cooperative {
+      admin,
+      tom: appoint(admin, "tom", "technician").client,
+      ada: appoint(admin, "ada", "agronomist").client,
+      fay: appoint(admin, "fay", "farmer"),
+    })
+  })
+}
+
+// Registers a probe in Fay's field, which needs water below 20%.
+pub fn Cooperative.field_probe(self, name: Str) -> Text {
+  irrigation = json.object().put("farmer", @fay.id).put("threshold", 20)
+  body = json.object().put("name", name).object("irrigation", irrigation).finish()
+  @tom.post("/probes", body).text_at("id")
+}
+
+pub fn Cooperative.spare_probe(self, name: Str) -> Text {
+  @tom.post("/probes", json.object().put("name", name).finish()).text_at("id")
+}

@@ -2,6 +2,7 @@
 import json { Json }
 import server/saved_state { Tx }
 import server/store
+import ./records { Probe }
 
 pub type Role = technician | agronomist | farmer
 pub Role is Json
@@ -12,6 +13,7 @@ pub const admin_rank = 1
 pub type State {
   // By member id. Someone who has joined but has no role can't see or do anything.
   pub roles: store.Table<Text, Role> = store.Table(),
+  pub probes: store.Table<Text, Probe> = store.Table(),
 }
 
 pub State is store.Tables
@@ -23,9 +25,14 @@ pub State is saved_state.Stored {
 
   fn rules(before: State, after: State, edit tx: Tx) {
     // A new table won't compile until it's listed here.
-    State { roles } = after
+    State { roles, probes } = after
 
     by_admin = roles.all_changes(before.roles, (_, _, _) => tx.role >= admin_rank)
     tx.guard_rule("only the administrator changes roles", by_admin)
+
+    // A new threshold would rewrite past advice, and a new farmer would see the last one's field.
+    probes_are_fixed = probes.all_old_rows(before.probes, _ => false)
+    kept_probes_are_fixed = tx.keeps_rule("a probe is never altered", probes_are_fixed)
+    proved require kept_probes_are_fixed
   }
 }

@@ -1,0 +1,39 @@
+// Who may do what. Handlers don't test the caller themselves.
+import error
+import ./records { Probe }
+import ./state { Role, State }
+
+pub type Action = see_own_probes | see_everything | record
+
+table may(role: Role, action: Action) -> Bool {
+  _                          | :see_own_probes => true
+  :technician or :agronomist | :see_everything => true
+  :technician                | :record         => true
+  _                          | _               => false
+}
+
+// Who is asking. The fields are private, so that handlers can't test a role themselves.
+pub check Viewer { id: Text, role: Role }
+
+pub fn permit(state: State, user_id: Str, action: Action) -> Viewer {
+  role = state.roles.get(user_id)
+    else fail error.forbidden("the administrator hasn't given you a role", code: "no_role")
+  if not may(role, action) {
+    fail error.forbidden("your role can't do that", code: "wrong_role")
+  }
+
+  Viewer { id: user_id, role }
+}
+
+pub fn Viewer.can_see(self, shown: Probe) -> Bool {
+  claim result == (@role is not :farmer or shown.irrigation?.farmer == @id)
+
+  may(@role, :see_everything) or shown.irrigation?.farmer == @id
+}
+
+// Another farmer's probe gets 404, as if it didn't exist.
+pub fn probe(state: State, viewer: Viewer, id: Str) -> Probe {
+  found = error.found(state.probes.get(id))
+  if not viewer.can_see(found) { fail error.not_found() }
+  found
+}

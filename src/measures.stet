@@ -1,0 +1,6 @@
+// The quantities that every other module works in.
+
+// Volumetric water content, in percent. An offset or a difference is in percentage points.
+pub type Percent = Decimal(2)
+
+pub type Moisture = Percent where 0 <= it <= 100
