@@ -1,8 +1,11 @@
 // The shapes that many routes' requests and replies share.
+import error
 import format
 import json { Json }
+import time { Date }
 import server/http
 import server/store
+import ./measures { Span }
 
 // A stored row, with its id as one more field.
 pub data Identified<T> { id: Text, row: format.Flat<T> }
@@ -21,4 +24,19 @@ pub Page<T: Json> is Json { writes_null = true }
 
 pub fn page<T: Owned>(take found: store.Page<T>) -> Page<T> {
   Page { items: found.items, next: found.next }
+}
+
+// A span as it was sent, before its order has been checked.
+pub data Dates { from: Date, through: Date }
+pub Dates is http.Query
+
+pub fn Dates.span(self) -> Span {
+  error.check(@from <= @through, "from can't be after through", code: "backward_span")
+  Span { from: @from, through: @through }
+}
+
+// Dates are the farm's own, and the service doesn't know its time zone. So a date is in the future
+// only if it hasn't begun even at UTC+14.
+pub fn refuse_future(date: Date, now: Moment) {
+  error.check(date <= time.date(now + 14h), "that date is in the future", code: "future_date")
 }

@@ -1,7 +1,6 @@
 // Helpers for tests that run the real server on a simulated network, disk and clock. That clock
 // starts on 2027-03-01.
-import json
-import server/scenarios { TestClient, anonymous, as_user }
+import server/scenarios { Reply, TestClient, anonymous, as_user }
 import ./main
 
 pub fn with_server(scene: fn()) {
@@ -26,8 +25,7 @@ pub fn logged_in(name: Str) -> TestClient {
 
 pub fn appoint(admin: TestClient, name: Str, role: Str) -> Person {
   person = join(name)
-  body = json.object().put("role", role).finish()
-  expect admin.put("/people/{person.id}/role", body).status() == 204
+  expect admin.put("/people/{person.id}/role", body("'role':'{role}'")).status() == 204
   person
 }
 
@@ -48,11 +46,21 @@ pub fn with_cooperative(scene: fn(Cooperative)) {
 
 // Registers a probe in Fay's field, which needs water below 20%.
 pub fn Cooperative.field_probe(self, name: Str) -> Text {
-  irrigation = json.object().put("farmer", @fay.id).put("threshold", 20)
-  body = json.object().put("name", name).object("irrigation", irrigation).finish()
-  @tom.post("/probes", body).text_at("id")
+  irrigation = body("'farmer':'{@fay.id}','threshold':20")
+  @tom.post("/probes", body("'name':'{name}','irrigation':{irrigation}")).text_at("id")
 }
 
 pub fn Cooperative.spare_probe(self, name: Str) -> Text {
-  @tom.post("/probes", json.object().put("name", name).finish()).text_at("id")
+  @tom.post("/probes", body("'name':'{name}'")).text_at("id")
 }
+
+// Takes the date, the time and the value of each reading.
+pub fn Cooperative.send_readings(self, probe: Str, readings: [(Str, Str, Str)]) -> Reply {
+  items = readings.map(((date, at, value)) => body("'date':'{date}','time':'{at}','value':{value}"))
+  @tom.post("/probes/{probe}/readings", body("'readings':[{items.join(",")}]"))
+}
+
+// Makes a JSON object from its members, which are written with single quotes.
+pub fn body(members: Str) -> Text { "\{{members.replace("'", "\"")}}" }
+
+pub const february = "from=2027-02-01&through=2027-02-28"

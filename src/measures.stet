@@ -1,6 +1,10 @@
 // The quantities that every other module works in.
+import time { Date }
 
 // Volumetric water content, in percent. An offset or a difference is in percentage points.
 pub type Percent = Decimal(2)
 
 pub type Moisture = Percent where 0 <= it <= 100
+
+// A run of days, including both ends.
+pub data Span { from: Date, through: Date } where from <= through

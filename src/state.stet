@@ -1,7 +1,9 @@
 // The stored data, and the rules that every change to it has to keep.
 import json { Json }
+import time { Date, TimeOfDay }
 import server/saved_state { Tx }
 import server/store
+import ./measures { Moisture }
 import ./records { Probe }
 
 pub type Role = technician | agronomist | farmer
@@ -10,10 +12,14 @@ pub Role is Json
 // The administrator's rank in server/members. It lets them hand out roles, and nothing else.
 pub const admin_rank = 1
 
+// The probe, and the farm's own date and time.
+pub type ReadingKey = (Text, Date, TimeOfDay)
+
 pub type State {
   // By member id. Someone who has joined but has no role can't see or do anything.
   pub roles: store.Table<Text, Role> = store.Table(),
   pub probes: store.Table<Text, Probe> = store.Table(),
+  pub readings: store.Table<ReadingKey, Moisture> = store.Table(),
 }
 
 pub State is store.Tables
@@ -25,7 +31,7 @@ pub State is saved_state.Stored {
 
   fn rules(before: State, after: State, edit tx: Tx) {
     // A new table won't compile until it's listed here.
-    State { roles, probes } = after
+    State { roles, probes, readings } = after
 
     by_admin = roles.all_changes(before.roles, (_, _, _) => tx.role >= admin_rank)
     tx.guard_rule("only the administrator changes roles", by_admin)
@@ -34,5 +40,9 @@ pub State is saved_state.Stored {
     probes_are_fixed = probes.all_old_rows(before.probes, _ => false)
     kept_probes_are_fixed = tx.keeps_rule("a probe is never altered", probes_are_fixed)
     proved require kept_probes_are_fixed
+
+    readings_are_fixed = readings.all_old_rows(before.readings, _ => false)
+    kept_readings_are_fixed = tx.keeps_rule("a raw reading is never altered", readings_are_fixed)
+    proved require kept_readings_are_fixed
   }
 }

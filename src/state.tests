@@ -21,3 +21,22 @@ test "nobody promotes themselves" {
   expect broken_rule(staffed(), "tom", state => state.roles.put("tom", :agronomist))
     == "only the administrator changes roles"
 }
+
+test "a raw reading is never altered or removed" {
+  key: ReadingKey =
+    ("north", Date { year: 2027, month: 2, day: 1 }, TimeOfDay.from_ms_since_midnight(0))
+  var before = staffed()
+  expect broken_rule(before, "tom", state => state.readings.put(key, 20)) is none
+
+  before.readings.put(key, 20)
+  rule = "a raw reading is never altered"
+  expect broken_rule(before, "tom", state => state.readings.put(key, 21)) == rule
+  expect broken_rule(before, "tom", state => state.readings.remove(key)) == rule
+}
+
+test "a probe is never altered" {
+  var before = staffed()
+  before.probes.put("north", Probe { name: "north", irrigation: none })
+  expect broken_rule(before, "tom", state => state.probes.remove("north"))
+    == "a probe is never altered"
+}

@@ -1,0 +1,59 @@
+// The routes for a probe's raw readings.
+import error
+import json { Json }
+import time { Date, TimeOfDay }
+import server/http { Request, Response, SignedIn }
+import server/verbs { Verbs }
+import ./access
+import ./api { Dates, Page, Paging }
+import ./measures { Moisture }
+import ./state { database, ReadingKey }
+
+pub fn add_routes(edit router: http.Router<Text>) {
+  router.write("POST /probes/:id/readings", record)
+  router.read("GET /probes/:id/readings", list)
+}
+
+data Reading is Json { date: Date, time: TimeOfDay, value: Moisture }
+data Batch is Json { readings: List<Reading> }
+data Recorded is Json { added: Int }
+
+// A logger may send a reading twice, so only a different value for the same moment is a conflict.
+fn record(caller: SignedIn<Text>, request: Request, id: Str, batch: Batch) -> Response {
+  database.write(request, caller, (state, tx) => {
+    _ = access.probe(state, access.permit(state, tx.user_id, :record), id)
+    var added = 0
+    for reading in batch.readings {
+      api.refuse_future(reading.date, tx.now)
+      key: ReadingKey = (id, reading.date, reading.time)
+      match state.readings.get(key) {
+        none => {
+          state.readings.insert(key, reading.value)
+          added += 1
+        }
+        some(stored) => if stored != reading.value {
+          fail error.conflict("a raw reading can't be altered", code: "reading_exists")
+        }
+      }
+    }
+
+    http.json_of(200, Recorded { added })
+  })
+}
+
+fn list(
+  caller: SignedIn<Text>,
+  request: Request,
+  id: Str,
+  dates: Dates,
+  paging: Paging,
+) -> Page<Reading> {
+  span = dates.span()
+  database.read(request, state => {
+    _ = access.probe(state, access.permit(state, caller.id, :see_own_probes), id)
+    rows = state.readings.all().from((id, span.from)).through((id, span.through))
+    api.page(rows.page(paging.cursor, paging.limit, (key, value) => {
+      Reading { date: key.1, time: key.2, value }
+    }))
+  })
+}

@@ -1,0 +1,50 @@
+import server/scenarios
+import ./cooperative { appoint, february, with_cooperative }
+
+with scenarios
+
+test "a reading can be sent again but not altered, and a batch is saved whole or not at all" {
+  with_cooperative(coop => {
+    north = coop.field_probe("north")
+    first = ("2027-02-01", "06:00:00", "21.5")
+    expect coop.send_readings(north, [first]).int_at("added") == 1
+    expect coop.send_readings(north, [first]).int_at("added") == 0
+
+    altered = [("2027-02-02", "06:00:00", "20"), ("2027-02-01", "06:00:00", "21.51")]
+    expect coop.send_readings(north, altered).text_at("error") == "reading_exists"
+    expect coop.fay.client.get("/probes/{north}/readings?{february}").json_at("items")
+      == `[{"date":"2027-02-01","time":"06:00:00","value":21.50}]`
+  })
+}
+
+test "impossible readings are refused" {
+  with_cooperative(coop => {
+    north = coop.field_probe("north")
+    for value in ["-0.01", "100.01", "20.005"] {
+      expect coop.send_readings(north, [("2027-02-01", "06:00:00", value)]).status() == 400
+    }
+
+    tomorrow = [("2027-03-02", "06:00:00", "20")]
+    expect coop.send_readings(north, tomorrow).text_at("error") == "future_date"
+    expect coop.send_readings("nothing", []).status() == 404
+  })
+}
+
+test "readings are listed in pages, for just the dates asked for, and not to another farmer" {
+  with_cooperative(coop => {
+    north = coop.field_probe("north")
+    for date in ["2027-03-01", "2027-02-28", "2027-02-01", "2027-01-31"] {
+      expect coop.send_readings(north, [(date, "23:59:59", "20")]).status() == 200
+    }
+
+    path = "/probes/{north}/readings?{february}&limit=1"
+    first = coop.ada.get(path)
+    second = coop.ada.get("{path}&cursor={first.text_at("next")}")
+    expect first.text_at("items.0.date") == "2027-02-01"
+    expect second.text_at("items.0.date") == "2027-02-28" and second.json_at("next") == "null"
+    expect appoint(coop.admin, "gus", "farmer").client.get(path).status() == 404
+
+    backward = coop.ada.get("/probes/{north}/readings?from=2027-02-02&through=2027-02-01")
+    expect backward.text_at("error") == "backward_span"
+  })
+}
