@@ -3,12 +3,13 @@ import error
 import ./records { Probe }
 import ./state { Role, State }
 
-pub type Action = see_own_probes | see_everything | record
+pub type Action = see_own_probes | see_everything | record | decide
 
 table may(role: Role, action: Action) -> Bool {
   _                          | :see_own_probes => true
   :technician or :agronomist | :see_everything => true
   :technician                | :record         => true
+  :agronomist                | :decide         => true
   _                          | _               => false
 }
 

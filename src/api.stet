@@ -6,6 +6,7 @@ import time { Date }
 import server/http
 import server/store
 import ./measures { Span }
+import ./records { Explanation }
 
 // A stored row, with its id as one more field.
 pub data Identified<T> { id: Text, row: format.Flat<T> }
@@ -40,3 +41,6 @@ pub fn Dates.span(self) -> Span {
 pub fn refuse_future(date: Date, now: Moment) {
   error.check(date <= time.date(now + 14h), "that date is in the future", code: "future_date")
 }
+
+pub data Reason { reason: Explanation }
+pub Reason is Json

@@ -6,5 +6,11 @@ pub type Percent = Decimal(2)
 
 pub type Moisture = Percent where 0 <= it <= 100
 
+// What one measurement finds.
+pub type Difference = Percent where -100 <= it <= 100
+
+// The most that one measurement may be off by, either way. None is perfect, so it's never 0.
+pub type Uncertainty = Percent where 0 < it <= 100
+
 // A run of days, including both ends.
 pub data Span { from: Date, through: Date } where from <= through

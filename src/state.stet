@@ -4,7 +4,7 @@ import time { Date, TimeOfDay }
 import server/saved_state { Tx }
 import server/store
 import ./measures { Moisture }
-import ./records { Probe }
+import ./records { Measurement, Probe, Signature }
 
 pub type Role = technician | agronomist | farmer
 pub Role is Json
@@ -15,23 +15,35 @@ pub const admin_rank = 1
 // The probe, and the farm's own date and time.
 pub type ReadingKey = (Text, Date, TimeOfDay)
 
+pub data MeasurementIndexes { probe: store.Index<Text> }
+
+pub MeasurementIndexes is store.Indexes<Text, Measurement> {
+  fn add_keys(edit self, _id: Text, measurement: Measurement) {
+    for probe in measurement.finding.probes() { @probe.add(probe) }
+  }
+}
+
 pub type State {
   // By member id. Someone who has joined but has no role can't see or do anything.
   pub roles: store.Table<Text, Role> = store.Table(),
   pub probes: store.Table<Text, Probe> = store.Table(),
   pub readings: store.Table<ReadingKey, Moisture> = store.Table(),
+  pub measurements: store.Table<Text, Measurement, store.InMemory, MeasurementIndexes> =
+    store.Table(),
 }
 
 pub State is store.Tables
 
 pub const database = saved_state.Database<State>.new()
 
+pub fn signature(tx: Tx) -> Signature { Signature { by: tx.user_id, at: tx.now } }
+
 pub State is saved_state.Stored {
   keeps_members = true
 
   fn rules(before: State, after: State, edit tx: Tx) {
     // A new table won't compile until it's listed here.
-    State { roles, probes, readings } = after
+    State { roles, probes, readings, measurements } = after
 
     by_admin = roles.all_changes(before.roles, (_, _, _) => tx.role >= admin_rank)
     tx.guard_rule("only the administrator changes roles", by_admin)
@@ -44,5 +56,19 @@ pub State is saved_state.Stored {
     readings_are_fixed = readings.all_old_rows(before.readings, _ => false)
     kept_readings_are_fixed = tx.keeps_rule("a raw reading is never altered", readings_are_fixed)
     proved require kept_readings_are_fixed
+
+    by_agronomist = before.roles.get(tx.user_id) == :agronomist
+    only_withdrawn = measurements.all_changes(before.measurements, (_, was, now) => {
+      was is not some(earlier)
+        or (by_agronomist and now is some(later) and is_withdrawal(earlier, later))
+    })
+
+    kept_only_withdrawn =
+      tx.keeps_rule("a measurement can only be withdrawn, by an agronomist", only_withdrawn)
+    proved require kept_only_withdrawn
   }
+}
+
+fn is_withdrawal(earlier: Measurement, later: Measurement) -> Bool {
+  earlier == Measurement { ..later, withdrawn: none }
 }

@@ -1,5 +1,7 @@
 // These tests break each rule in `State.rules` on purpose. The routes never do, so nothing else
 // would notice if a rule were weakened or removed.
+import ./measures { Difference, Span }
+import ./records { Calibration, Remark }
 
 fn staffed() -> State {
   var state = State {}
@@ -39,4 +41,43 @@ test "a probe is never altered" {
   before.probes.put("north", Probe { name: "north", irrigation: none })
   expect broken_rule(before, "tom", state => state.probes.remove("north"))
     == "a probe is never altered"
+}
+
+const year = Span {
+  from: Date { year: 2027, month: 1, day: 1 },
+  through: Date { year: 2027, month: 12, day: 31 },
+}
+
+fn signed(by: Str) -> Signature { Signature { by, at: Moment.epoch() } }
+
+fn certified(offset: Difference, withdrawn_by: Str? = none) -> Measurement {
+  calibration = Calibration {
+    probe: "north",
+    certificate: "L-1",
+    valid: year,
+    offset,
+    uncertainty: 0.2,
+  }
+
+  Measurement {
+    finding: :calibration(calibration),
+    recorded: signed("tom"),
+    withdrawn: withdrawn_by.map(by => Remark { reason: "typo", signed: signed(by) }),
+  }
+}
+
+test "a measurement can only be withdrawn, once, by an agronomist" {
+  rule = "a measurement can only be withdrawn, by an agronomist"
+  var before = staffed()
+  before.measurements.put("m", certified(1))
+  expect broken_rule(before, "ada", state => state.measurements.put("m", certified(1, "ada")))
+    is none
+  expect broken_rule(before, "tom", state => state.measurements.put("m", certified(1, "tom")))
+    == rule
+  expect broken_rule(before, "ada", state => state.measurements.put("m", certified(2, "ada")))
+    == rule
+  expect broken_rule(before, "ada", state => state.measurements.remove("m")) == rule
+
+  before.measurements.put("m", certified(1, "ada"))
+  expect broken_rule(before, "ada", state => state.measurements.put("m", certified(1))) == rule
 }
