@@ -14,3 +14,9 @@ pub type Uncertainty = Percent where 0 < it <= 100
 
 // A run of days, including both ends.
 pub data Span { from: Date, through: Date } where from <= through
+
+pub fn Span.covers(self, other: Span) -> Bool { @from <= other.from and other.through <= @through }
+
+pub fn Span.overlaps(self, other: Span) -> Bool {
+  @from <= other.through and other.from <= @through
+}

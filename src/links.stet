@@ -1,0 +1,78 @@
+// Measurements as the edges of a graph. Its points are the probes and the laboratory, whose offset
+// is 0 by definition, so a calibration is just a comparison with the laboratory.
+import ./measures { Difference, Percent, Span, Uncertainty }
+import ./records { Finding }
+
+// A probe's id is hexadecimal, so no probe has this one.
+pub const laboratory = "laboratory"
+
+// Says that `to`'s offset is `from`'s plus `difference`, give or take `uncertainty`.
+pub data Link {
+  measurement: Text,
+  from: Text,
+  to: Text,
+  difference: Difference,
+  uncertainty: Uncertainty,
+  dates: Span,
+}
+
+pub fn Link.of(measurement: Str, finding: Finding) -> Link {
+  dates = finding.dates()
+  match finding {
+    :calibration(calibration) => Link {
+      measurement,
+      from: laboratory,
+      to: calibration.probe,
+      difference: calibration.offset,
+      uncertainty: calibration.uncertainty,
+      dates,
+    }
+    :comparison(comparison) => Link {
+      measurement,
+      from: comparison.first.probe,
+      to: comparison.second.probe,
+      difference: comparison.first.reading - comparison.second.reading,
+      uncertainty: comparison.uncertainty,
+      dates,
+    }
+  }
+}
+
+pub fn Link.reversed(self) -> Link {
+  Link { ..self, from: @to, to: @from, difference: -@difference }
+}
+
+// A calibration has to last for the whole span, and a comparison has to be made within it. So the
+// reference was in calibration on the day of every comparison, and on every day that's corrected.
+pub fn Link.can_support(self, span: Span) -> Bool {
+  if @from == laboratory or @to == laboratory { @dates.covers(span) } else { span.covers(@dates) }
+}
+
+// Whether the links lead from `start` to `end` with no gap.
+pub fn leads(path: [Link], start: Str, end: Str) -> Bool {
+  path.size > 0
+    and path[0].from == start
+    and path[path.size - 1].to == end
+    and every i in 1..path.size { path[i - 1].to == path[i].from }
+}
+
+pub fn total_difference(path: [Link]) -> Percent { path.sum(link => link.difference) }
+
+pub fn total_uncertainty(path: [Link]) -> Percent { path.sum(link => link.uncertainty) }
+
+// The points as the graph library wants them. `ends[i]` is the two ends of the i-th link.
+pub data Numbering { points: Map<Text, Size>, ends: List<(Int, Int)> }
+
+pub const laboratory_number = 0
+
+pub fn Numbering.of(evidence: [Link]) -> Numbering {
+  var points = Map<Text, Size>(), ends = List<(Int, Int)>()
+  points[laboratory] = laboratory_number
+  for link in evidence {
+    from: Int = points.get_or_insert(link.from, points.size)
+    to: Int = points.get_or_insert(link.to, points.size)
+    ends.push((from, to))
+  }
+
+  Numbering { points, ends }
+}
