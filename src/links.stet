@@ -48,6 +48,14 @@ pub fn Link.can_support(self, span: Span) -> Bool {
   if @from == laboratory or @to == laboratory { @dates.covers(span) } else { span.covers(@dates) }
 }
 
+// Whether the link is right, to within its uncertainty, if the points have these offsets.
+pub fn Link.fits(self, offsets: Map<Text, Percent>) -> Bool {
+  from = offsets.get(@from) else return false
+  to = offsets.get(@to) else return false
+  miss = i128(to.units) - i128(from.units) - i128(@difference.units)
+  -@uncertainty.units <= miss <= @uncertainty.units
+}
+
 // Whether the links lead from `start` to `end` with no gap.
 pub fn leads(path: [Link], start: Str, end: Str) -> Bool {
   path.size > 0

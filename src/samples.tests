@@ -62,3 +62,13 @@ pub fn every_path(evidence: [Link], start: Str, end: Str) -> List<List<Link>> {
 
   finished
 }
+
+pub fn every_loop(evidence: [Link]) -> List<List<Link>> {
+  point_names.flat_map(point => every_path(evidence, point, point))
+}
+
+pub fn every_contradiction(evidence: [Link]) -> List<List<Link>> {
+  every_loop(evidence).filter(path => {
+    path.sum(link => link.difference).abs() > path.sum(link => link.uncertainty)
+  })
+}
