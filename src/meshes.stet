@@ -1,0 +1,36 @@
+// Splits the evidence into meshes, which graph theory calls biconnected components. Two links are
+// in the same mesh if some loop passes through both.
+//
+// So every loop lies within one mesh. And every chain to a probe passes through the same meshes,
+// each of whose links is on one of those chains.
+import graph
+import ./links { Link, Numbering }
+
+pub fn split(evidence: [Link]) -> List<List<Link>> {
+  Numbering { points, ends } = Numbering.of(evidence)
+  network = graph.Network.undirected(points.size, ends) else panic("every end has a number")
+  islands = network.graph.connected_components()
+  roots = List.filled_by(points.size, point => Int(islands.root_of(point)))
+  forest = network.shortest_paths(roots, List.filled(ends.size, u32(1)))
+
+  // A link that's outside the forest closes a loop with it, which is found by climbing from both
+  // of its ends until they meet. Loops that share a link then merge.
+  var joined = graph.UnionFind.new()
+  for edge, (from, to) in ends {
+    var lower = from, upper = to
+    while lower != upper {
+      if depth(forest, lower) < depth(forest, upper) { swap(edit lower, edit upper) }
+      (parent, branch) = forest.last_step(lower) else panic("the ends meet at or below their root")
+      _ = joined.union(edge, branch)
+      lower = parent
+    }
+  }
+
+  var by_label = Map<Size, List<Link>>()
+  for edge, link in evidence { by_label.get_or_insert(joined.find(edge), []).push(link) }
+  by_label.values()
+}
+
+fn depth(forest: graph.ShortestPaths, point: Size) -> Int {
+  forest.cost(point) else panic("every island has a root")
+}
