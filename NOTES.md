@@ -30,3 +30,9 @@ otherwise.
    I have acknowledged them.
 6. Only an agronomist approves an offset, and nobody rewrites a decision afterward.
 7. No other farmer sees my probes, readings or cases.
+
+## Other rules
+- A calibration that covers only part of a span can't start a chain, but still counts in loops.
+- Of several chains, the one with the least uncertainty is used. They aren't averaged.
+- A date is refused as in the future only if it hasn't begun anywhere on Earth. That applies to a
+  reading, a comparison and the first day of a calibration.

@@ -12,6 +12,7 @@ import server/saved_state
 import ./accounts
 import ./measurements
 import ./probes
+import ./proposals
 import ./readings
 import ./state { admin_rank, database }
 
@@ -20,6 +21,7 @@ fn add_routes(edit router: http.Router<Text>) {
   probes.add_routes(edit router)
   readings.add_routes(edit router)
   measurements.add_routes(edit router)
+  proposals.add_routes(edit router)
   router.health("/healthz", () => true)
 }
 

@@ -3,7 +3,8 @@ import json { Json }
 import time { Date, TimeOfDay }
 import server/saved_state { Tx }
 import server/store
-import ./measures { Moisture }
+import ./links { Link }
+import ./measures { Moisture, Span }
 import ./records { Measurement, Probe, Signature }
 
 pub type Role = technician | agronomist | farmer
@@ -15,11 +16,12 @@ pub const admin_rank = 1
 // The probe, and the farm's own date and time.
 pub type ReadingKey = (Text, Date, TimeOfDay)
 
-pub data MeasurementIndexes { probe: store.Index<Text> }
+pub data MeasurementIndexes { probe: store.Index<Text>, last_day: store.Index<Date> }
 
 pub MeasurementIndexes is store.Indexes<Text, Measurement> {
   fn add_keys(edit self, _id: Text, measurement: Measurement) {
     for probe in measurement.finding.probes() { @probe.add(probe) }
+    @last_day.add(measurement.finding.dates().through)
   }
 }
 
@@ -37,6 +39,19 @@ pub State is store.Tables
 pub const database = saved_state.Database<State>.new()
 
 pub fn signature(tx: Tx) -> Signature { Signature { by: tx.user_id, at: tx.now } }
+
+// The measurements that say something about this span, and haven't been withdrawn.
+pub fn State.evidence(self, span: Span) -> List<Link> {
+  var found = List<Link>()
+  for row in @measurements.all_by(it => it.last_day).from(span.from) {
+    Measurement { finding, withdrawn, .. } = row.value()
+    if withdrawn is none and finding.dates().overlaps(span) {
+      found.push(Link.of(row.key(), finding))
+    }
+  }
+
+  found
+}
 
 pub State is saved_state.Stored {
   keeps_members = true

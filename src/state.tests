@@ -1,6 +1,6 @@
 // These tests break each rule in `State.rules` on purpose. The routes never do, so nothing else
 // would notice if a rule were weakened or removed.
-import ./measures { Difference, Span }
+import ./measures { Difference }
 import ./records { Calibration, Remark }
 
 fn staffed() -> State {

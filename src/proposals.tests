@@ -1,0 +1,40 @@
+import server/scenarios
+import ./cooperative { february, with_cooperative }
+
+with scenarios
+
+test "a probe is traced to the laboratory once its chain is complete" {
+  with_cooperative(coop => {
+    (north, south) = (coop.field_probe("north"), coop.field_probe("south"))
+    reference = coop.spare_probe("reference")
+    path = "/probes/{south}/proposal?{february}"
+    _ = coop.compare((reference, "22"), (north, "24"))
+    _ = coop.compare((south, "31"), (north, "30"))
+    expect coop.ada.get(path).text_at("verdict") == "no_chain"
+
+    // The reference reads 0.3 low, north reads 2 above it, and south reads 1 above north.
+    _ = coop.calibrate(reference, "0.3")
+    reply = coop.ada.get(path)
+    expect reply.text_at("verdict") == "supported" and reply.int_at("chain.size") == 3
+    expect reply.json_at("offset") == "-2.70" and reply.json_at("uncertainty") == "1.20"
+    expect coop.fay.client.get(path).status() == 403
+  })
+}
+
+test "a contradiction shows in the spans that hold all of it, until a comparison is withdrawn" {
+  with_cooperative(coop => {
+    (north, south) = (coop.field_probe("north"), coop.field_probe("south"))
+    early = coop.compare((north, "22"), (south, "22"), "2027-02-01").text_at("id")
+    late = coop.compare((north, "22"), (south, "25"), "2027-02-28").text_at("id")
+    found = coop.ada.get("/contradictions?{february}")
+    expect found.json_at("items.0.disagreement") == "3.00"
+    expect found.contains(early) and found.contains(late)
+
+    for part in ["from=2027-02-02&through=2027-02-28", "from=2027-02-01&through=2027-02-27"] {
+      expect coop.ada.get("/contradictions?{part}").int_at("items.size") == 0
+    }
+
+    _ = coop.withdraw(late)
+    expect coop.ada.get("/contradictions?{february}").int_at("items.size") == 0
+  })
+}
