@@ -1,16 +1,17 @@
 // Who may do what. Handlers don't test the caller themselves.
 import error
+import ./case { Case }
 import ./records { Probe }
 import ./state { Role, State }
 
-pub type Action = see_own_probes | see_everything | record | decide
+pub type Action = see_own_probes | see_everything | record | open_case | decide
 
 table may(role: Role, action: Action) -> Bool {
-  _                          | :see_own_probes => true
-  :technician or :agronomist | :see_everything => true
-  :technician                | :record         => true
-  :agronomist                | :decide         => true
-  _                          | _               => false
+  _                          | :see_own_probes               => true
+  :technician or :agronomist | :see_everything or :open_case => true
+  :technician                | :record                       => true
+  :agronomist                | :decide                       => true
+  _                          | _                             => false
 }
 
 // Who is asking. The fields are private, so that handlers can't test a role themselves.
@@ -36,5 +37,11 @@ pub fn Viewer.can_see(self, shown: Probe) -> Bool {
 pub fn probe(state: State, viewer: Viewer, id: Str) -> Probe {
   found = error.found(state.probes.get(id))
   if not viewer.can_see(found) { fail error.not_found() }
+  found
+}
+
+pub fn find_case(state: State, viewer: Viewer, id: Str) -> Case {
+  found = error.found(state.cases.get(id))
+  if not viewer.can_see(state.probe_of(found)) { fail error.not_found() }
   found
 }

@@ -91,3 +91,14 @@ fn side(pair: (Str, Str)) -> Text { body("'probe':'{pair.0}','reading':{pair.1}"
 pub fn Cooperative.withdraw(self, measurement: Str) -> Reply {
   @ada.post("/measurements/{measurement}/withdraw", `{"reason":"air gap"}`)
 }
+
+// Returns the case's path.
+pub fn Cooperative.open_case(
+  self,
+  probe: Str,
+  from: Str = "2027-02-01",
+  through: Str = "2027-02-28",
+) -> Text {
+  span = body("'from':'{from}','through':'{through}'")
+  "/cases/" + @tom.post("/cases", body("'probe':'{probe}','span':{span}")).text_at("id")
+}

@@ -10,6 +10,7 @@ import server/http
 import server/members
 import server/saved_state
 import ./accounts
+import ./cases
 import ./measurements
 import ./probes
 import ./proposals
@@ -22,6 +23,7 @@ fn add_routes(edit router: http.Router<Text>) {
   readings.add_routes(edit router)
   measurements.add_routes(edit router)
   proposals.add_routes(edit router)
+  cases.add_routes(edit router)
   router.health("/healthz", () => true)
 }
 

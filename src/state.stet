@@ -3,6 +3,7 @@ import json { Json }
 import time { Date, TimeOfDay }
 import server/saved_state { Tx }
 import server/store
+import ./case { Case }
 import ./links { Link }
 import ./measures { Moisture, Span }
 import ./records { Measurement, Probe, Signature }
@@ -32,6 +33,7 @@ pub type State {
   pub readings: store.Table<ReadingKey, Moisture> = store.Table(),
   pub measurements: store.Table<Text, Measurement, store.InMemory, MeasurementIndexes> =
     store.Table(),
+  pub cases: store.Table<Text, Case> = store.Table(),
 }
 
 pub State is store.Tables
@@ -39,6 +41,10 @@ pub State is store.Tables
 pub const database = saved_state.Database<State>.new()
 
 pub fn signature(tx: Tx) -> Signature { Signature { by: tx.user_id, at: tx.now } }
+
+pub fn State.probe_of(self, found: Case) -> Probe {
+  @probes.get(found.probe) else panic("a case's probe is never removed")
+}
 
 // The measurements that say something about this span, and haven't been withdrawn.
 pub fn State.evidence(self, span: Span) -> List<Link> {
@@ -58,7 +64,7 @@ pub State is saved_state.Stored {
 
   fn rules(before: State, after: State, edit tx: Tx) {
     // A new table won't compile until it's listed here.
-    State { roles, probes, readings, measurements } = after
+    State { roles, probes, readings, measurements, cases } = after
 
     by_admin = roles.all_changes(before.roles, (_, _, _) => tx.role >= admin_rank)
     tx.guard_rule("only the administrator changes roles", by_admin)
@@ -81,6 +87,20 @@ pub State is saved_state.Stored {
     kept_only_withdrawn =
       tx.keeps_rule("a measurement can only be withdrawn, by an agronomist", only_withdrawn)
     proved require kept_only_withdrawn
+
+    cases_move_forward = cases.all_changes(before.cases, (_, was, now) => match (was, now) {
+      (_, none) => false
+      (none, some(later)) => later.status is :open and probes.has(later.probe)
+      (some(earlier), some(later)) => later.follows(earlier)
+    })
+
+    kept_cases_move_forward = tx.keeps_rule("a case only moves forward", cases_move_forward)
+    proved require kept_cases_move_forward
+
+    rightly_decided =
+      cases.all_old_rows(before.cases, was => by_agronomist or was.status is not :open)
+    kept_rightly_decided = tx.keeps_rule("only an agronomist decides a case", rightly_decided)
+    proved require kept_rightly_decided
   }
 }
 

@@ -1,7 +1,8 @@
 // These tests break each rule in `State.rules` on purpose. The routes never do, so nothing else
 // would notice if a rule were weakened or removed.
+import ./case { Status }
 import ./measures { Difference }
-import ./records { Calibration, Remark }
+import ./records { Calibration, Irrigation, Remark }
 
 fn staffed() -> State {
   var state = State {}
@@ -80,4 +81,34 @@ test "a measurement can only be withdrawn, once, by an agronomist" {
 
   before.measurements.put("m", certified(1, "ada"))
   expect broken_rule(before, "ada", state => state.measurements.put("m", certified(1))) == rule
+}
+
+fn with_case(status: Status) -> State {
+  var state = staffed()
+  state.probes.put("north", Probe {
+    name: "north",
+    irrigation: Irrigation { farmer: "fay", threshold: 20 },
+  })
+
+  state.measurements.put("m", certified(1))
+  set_status(edit state, status)
+  state
+}
+
+fn set_status(edit state: State, status: Status) {
+  state.cases.put("c", Case { probe: "north", span: year, opened: signed("tom"), status })
+}
+
+fn rule_against(before: State, user_id: Str, status: Status) -> Text? {
+  broken_rule(before, user_id, state => set_status(edit state, status))
+}
+
+test "only an agronomist decides a case, and nobody undoes that" {
+  rejected = Status.rejected(Remark { reason: "no", signed: signed("ada") })
+  expect rule_against(with_case(:open), "ada", rejected) is none
+  expect rule_against(with_case(:open), "tom", rejected) == "only an agronomist decides a case"
+
+  rule = "a case only moves forward"
+  expect rule_against(with_case(rejected), "ada", :open) == rule
+  expect broken_rule(with_case(:open), "ada", state => state.cases.remove("c")) == rule
 }
