@@ -1,17 +1,19 @@
-// The routes for a probe's raw readings.
+// The routes for a probe's raw readings, and the advice that comes from them.
 import error
 import json { Json }
 import time { Date, TimeOfDay }
 import server/http { Request, Response, SignedIn }
 import server/verbs { Verbs }
 import ./access
+import ./advice { Advice }
 import ./api { Dates, Page, Paging }
-import ./measures { Moisture }
+import ./measures { Moisture, Percent }
 import ./state { database, ReadingKey }
 
 pub fn add_routes(edit router: http.Router<Text>) {
   router.write("POST /probes/:id/readings", record)
   router.read("GET /probes/:id/readings", list)
+  router.read("GET /probes/:id/advice", list_advice)
 }
 
 data Reading is Json { date: Date, time: TimeOfDay, value: Moisture }
@@ -55,5 +57,31 @@ fn list(
     api.page(rows.page(paging.cursor, paging.limit, (key, value) => {
       Reading { date: key.1, time: key.2, value }
     }))
+  })
+}
+
+data AdvisedDay {
+  date: Date,
+  driest: Moisture,
+  offset: Percent,
+  corrected: Percent,
+  advice: Advice?,
+}
+
+data AdvisedDays is Json { items: List<AdvisedDay> }
+
+fn list_advice(caller: SignedIn<Text>, request: Request, id: Str, dates: Dates) -> AdvisedDays {
+  span = dates.span()
+  database.read(request, state => {
+    probe = access.probe(state, access.permit(state, caller.id, :see_own_probes), id)
+    items = state.days(id, span).map(day => AdvisedDay {
+      date: day.date,
+      driest: day.driest,
+      offset: day.offset,
+      corrected: day.driest + day.offset,
+      advice: probe.irrigation.map(field => advice.advise(day.driest, day.offset, field.threshold)),
+    })
+
+    AdvisedDays { items }
   })
 }

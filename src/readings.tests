@@ -48,3 +48,24 @@ test "readings are listed in pages, for just the dates asked for, and not to ano
     expect backward.text_at("error") == "backward_span"
   })
 }
+
+test "a day's advice comes from its driest reading" {
+  with_cooperative(coop => {
+    (north, south) = (coop.field_probe("north"), coop.field_probe("south"))
+    _ = coop.send_readings(south, [("2027-02-28", "06:00:00", "1")])
+    _ = coop.send_readings(north, [
+      ("2027-01-31", "06:00:00", "1"),
+      ("2027-02-01", "06:00:00", "22"),
+      ("2027-02-01", "12:00:00", "19.99"),
+      ("2027-02-01", "18:00:00", "23"),
+      ("2027-02-28", "06:00:00", "20"),
+      ("2027-03-01", "06:00:00", "1"),
+    ])
+
+    reply = coop.fay.client.get("/probes/{north}/advice?{february}")
+    expect reply.int_at("items.size") == 2
+    expect reply.json_at("items.0.driest") == "19.99"
+    expect reply.text_at("items.0.advice") == "irrigate"
+    expect reply.text_at("items.1.advice") == "hold"
+  })
+}

@@ -3,6 +3,7 @@ import json { Json }
 import time { Date, TimeOfDay }
 import server/saved_state { Tx }
 import server/store
+import ./advice { Day }
 import ./case { Case }
 import ./links { Link }
 import ./measures { Moisture, Span }
@@ -57,6 +58,17 @@ pub fn State.evidence(self, span: Span) -> List<Link> {
   }
 
   found
+}
+
+// The days in this span on which the probe has a reading, in order.
+pub fn State.days(self, probe: Str, span: Span) -> List<Day> {
+  var driest = Map<Date, Moisture>()
+  for row in @readings.all().from((probe, span.from)).through((probe, span.through)) {
+    edit lowest = driest.get_or_insert(row.key().1, row.value())
+    lowest = min(lowest, row.value())
+  }
+
+  driest.map((date, value) => Day { date, driest: value, offset: 0 })
 }
 
 pub State is saved_state.Stored {
