@@ -36,3 +36,9 @@ otherwise.
 - Of several chains, the one with the least uncertainty is used. They aren't averaged.
 - A date is refused as in the future only if it hasn't begun anywhere on Earth. That applies to a
   reading, a comparison and the first day of a calibration.
+- Where approved spans overlap, the later approval replaces the earlier one. They don't add up.
+- An approval stands even if its evidence is later withdrawn or contradicted. Its case's `review`
+  shows that, and a new case replaces it.
+- The changed days are fixed at the approval, and are those that had a reading by then, including
+  today. A reading that arrives later is corrected from the start, and adds no day to the list.
+- A corrected value isn't clamped, so it can be below 0 or above 100.

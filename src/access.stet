@@ -27,10 +27,12 @@ pub fn permit(state: State, user_id: Str, action: Action) -> Viewer {
   Viewer { id: user_id, role }
 }
 
+pub fn Viewer.sees_everything(self) -> Bool { may(@role, :see_everything) }
+
 pub fn Viewer.can_see(self, shown: Probe) -> Bool {
   claim result == (@role is not :farmer or shown.irrigation?.farmer == @id)
 
-  may(@role, :see_everything) or shown.irrigation?.farmer == @id
+  @sees_everything() or shown.irrigation?.farmer == @id
 }
 
 // Another farmer's probe gets 404, as if it didn't exist.

@@ -1,16 +1,41 @@
 // A request to correct one probe for a span of dates, and what became of it.
+import ./advice { ChangedDay }
+import ./chains { Proposal }
 import ./measures { Span }
 import ./records { Remark, Signature }
 
-pub type Status = open | rejected(Remark)
+// `sequence` sorts approvals by when they were made, even if the clock has been set back.
+pub data Approval {
+  proposal: Proposal,
+  changed_days: List<ChangedDay>,
+  signed: Signature,
+  sequence: Text,
+}
+
+pub type Status = open | rejected(Remark) | awaiting_farmer(Approval) | closed(Approval)
 
 pub data Case { probe: Text, span: Span, opened: Signature, status: Status = :open }
+
+pub fn Case.approval(self) -> read Approval? {
+  match @status {
+    :open | :rejected(_) => none
+    :awaiting_farmer(approval) | :closed(approval) => approval
+  }
+}
+
+pub fn Case.approve(edit self, take approval: Approval) {
+  @status = if approval.changed_days.is_empty() {
+    :closed(approval)
+  } else {
+    :awaiting_farmer(approval)
+  }
+}
 
 // Whether this is `earlier`, one step on, with nothing that was already settled changed.
 pub fn Case.follows(self, earlier: Case) -> Bool {
   is_next = match earlier.status {
     :open => @status is not :open
-    :rejected(_) => false
+    :awaiting_farmer(_) | :rejected(_) | :closed(_) => false
   }
 
   is_next and @probe == earlier.probe and @span == earlier.span and @opened == earlier.opened

@@ -1,16 +1,28 @@
 // A case as callers see it.
 import json { Json }
+import ./advice { ChangedDay }
 import ./case { Case }
-import ./measures { Span }
+import ./links { Link }
+import ./measures { Percent, Span }
 import ./records { Remark, Signature }
+import ./review { Review }
 
-pub type Stage = open | rejected
+pub type Stage = open | rejected | awaiting_farmer | closed
 
 pub fn Stage.of(shown: Case) -> Stage {
   match shown.status {
     :open => :open
     :rejected(_) => :rejected
+    :awaiting_farmer(_) => :awaiting_farmer
+    :closed(_) => :closed
   }
+}
+
+pub data ApprovalView {
+  offset: Percent,
+  uncertainty: Percent,
+  changed_days: List<ChangedDay>,
+  signed: Signature,
 }
 
 pub data CaseView {
@@ -20,6 +32,10 @@ pub data CaseView {
   status: Stage,
   opened: Signature,
   rejected: Remark?,
+  approval: ApprovalView?,
+  // These two name other farmers' probes, so they're only filled in for staff.
+  chain: List<Link>? = none,
+  review: Review? = none,
 }
 
 pub CaseView is Json
@@ -32,5 +48,11 @@ pub fn CaseView.of(id: Str, shown: Case) -> CaseView {
     status: Stage.of(shown),
     opened: shown.opened,
     rejected: if shown.status is :rejected(remark) { some(remark) } else { none },
+    approval: shown.approval().map(approval => ApprovalView {
+      offset: approval.proposal.offset,
+      uncertainty: approval.proposal.uncertainty,
+      changed_days: approval.changed_days,
+      signed: approval.signed,
+    }),
   }
 }

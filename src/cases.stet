@@ -4,16 +4,21 @@ import json { Json }
 import server/http { Created, Reply, Request, Response, SignedIn }
 import server/verbs { Verbs }
 import ./access
+import ./advice { ChangedDay }
 import ./api { Dates, Page, Paging, Reason }
-import ./case { Case }
+import ./case { Approval, Case }
 import ./case_view { CaseView, Stage }
+import ./chains { Proposal }
+import ./measures { Percent }
 import ./records { Remark }
-import ./state { database, signature }
+import ./review
+import ./state { database, signature, State }
 
 pub fn add_routes(edit router: http.Router<Text>) {
   router.read("GET /cases", list)
   router.read("GET /cases/:id", show)
   router.write("POST /cases", open)
+  router.write("POST /cases/:id/approve", approve)
   router.write("POST /cases/:id/reject", reject)
 }
 
@@ -41,7 +46,14 @@ fn list(
 fn show(caller: SignedIn<Text>, request: Request, id: Str) -> CaseView {
   database.read(request, state => {
     viewer = access.permit(state, caller.id, :see_own_probes)
-    CaseView.of(id, access.find_case(state, viewer, id))
+    found = access.find_case(state, viewer, id)
+    var view = CaseView.of(id, found)
+    if viewer.sees_everything() {
+      view.chain = found.approval()?.proposal.chain
+      view.review = review.assess(state.evidence(found.span), found.probe, found.span)
+    }
+
+    view
   })
 }
 
@@ -58,6 +70,41 @@ fn open(caller: SignedIn<Text>, request: Request, new: NewCase) -> Response {
     state.cases.insert(id, opened)
     Created(CaseView.of(id, opened)).respond()
   })
+}
+
+// The agronomist names the offset that they reviewed, since new evidence may have changed it.
+data Reviewed is Json { offset: Percent }
+
+// The evidence is assessed inside the change, so that nothing can arrive between the two.
+fn approve(caller: SignedIn<Text>, request: Request, id: Str, reviewed: Reviewed) -> Response {
+  database.write(request, caller, (state, tx) => {
+    var found = access.find_case(state, access.permit(state, tx.user_id, :decide), id)
+    refuse_if_decided(found)
+    proposal = supported_proposal(state, found)
+    if proposal.offset != reviewed.offset {
+      fail error.conflict("the evidence gives a different offset", code: "different_offset")
+    }
+
+    changed_days = days_changed_by(state, found, proposal.offset)
+    found.approve(Approval { proposal, changed_days, signed: signature(tx), sequence: tx.new_id() })
+    state.cases.put(id, found)
+    http.json_of(200, CaseView.of(id, found))
+  })
+}
+
+fn supported_proposal(state: State, found: Case) -> Proposal {
+  match review.assess(state.evidence(found.span), found.probe, found.span) {
+    :supported(proposal) => proposal
+    :no_chain =>
+      fail error.conflict("no chain leads to a reference in calibration", code: "no_chain")
+    :contradicted(_) =>
+      fail error.conflict("it relies on a loop that disagrees", code: "contradicted")
+  }
+}
+
+fn days_changed_by(state: State, found: Case, offset: Percent) -> List<ChangedDay> {
+  irrigation = state.probe_of(found).irrigation else return []
+  advice.changed_days(state.days(found.probe, found.span), offset, irrigation.threshold)
 }
 
 fn reject(caller: SignedIn<Text>, request: Request, id: Str, given: Reason) -> Response {

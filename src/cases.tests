@@ -1,5 +1,5 @@
 import server/scenarios
-import ./cooperative { appoint, with_cooperative }
+import ./cooperative { february, with_cooperative }
 
 with scenarios
 
@@ -24,5 +24,63 @@ test "cases are listed by probe and by status, and a farmer sees only their own"
     expect coop.ada.get("/cases?status=open&probe={north}").int_at("items.size") == 0
     expect coop.fay.client.get("/cases").int_at("items.size") == 1
     expect coop.fay.client.get(other).status() == 404
+  })
+}
+
+test "an approval corrects just its span, and leaves the raw readings alone" {
+  with_cooperative(coop => {
+    (north, _) = coop.traced_probe("north")
+    for day in ["04", "05", "15", "16"] {
+      _ = coop.send_readings(north, [("2027-02-{day}", "06:00:00", "30")])
+    }
+
+    raw = coop.ada.get("/probes/{north}/readings?{february}").body
+
+    path = coop.open_case(north, "2027-02-05", "2027-02-15")
+    expect coop.tom.post("{path}/approve", `{"offset":-2}`).status() == 403
+    expect coop.approve(path, "-2").text_at("status") == "closed"
+    expect coop.approve(path, "-2").text_at("error") == "already_decided"
+
+    advised = coop.fay.client.get("/probes/{north}/advice?{february}")
+    expect [0, 1, 2, 3].map(i => advised.json_at("items.{i}.corrected"))
+      == ["30.00", "28.00", "28.00", "30.00"]
+    expect coop.ada.get("/probes/{north}/readings?{february}").body == raw
+  })
+}
+
+test "an approval needs a chain for the whole span, and the offset that it gives" {
+  with_cooperative(coop => {
+    (north, _) = coop.traced_probe("north")
+    expect coop.approve(coop.open_case(coop.field_probe("south")), "0").text_at("error")
+      == "no_chain"
+    expect coop.approve(coop.open_case(north, through: "2028-01-01"), "-2").text_at("error")
+      == "no_chain"
+    expect coop.approve(coop.open_case(north), "-2.01").text_at("error") == "different_offset"
+  })
+}
+
+test "a contradiction that arrives after a case opens blocks it until it's resolved" {
+  with_cooperative(coop => {
+    (north, reference) = coop.traced_probe("north")
+    path = coop.open_case(north)
+    expect coop.ada.get(path).text_at("review.verdict") == "supported"
+
+    mistake = coop.compare((north, "25.01"), (reference, "22")).text_at("id")
+    expect coop.approve(path, "-2").text_at("error") == "contradicted"
+    expect coop.ada.get(path).json_at("review.contradiction").contains(mistake)
+
+    _ = coop.withdraw(mistake)
+    expect coop.approve(path, "-2").status() == 200
+  })
+}
+
+test "a farmer isn't shown the chain, which passes through other people's probes" {
+  with_cooperative(coop => {
+    (north, reference) = coop.traced_probe("north")
+    path = coop.open_case(north)
+    _ = coop.approve(path, "-2")
+    expect coop.tom.get(path).text_at("chain.0.to") == reference
+    expect coop.fay.client.get(path).json_at("approval.offset") == "-2.00"
+    expect not coop.fay.client.get(path).contains(reference)
   })
 }

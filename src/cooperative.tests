@@ -102,3 +102,15 @@ pub fn Cooperative.open_case(
   span = body("'from':'{from}','through':'{through}'")
   "/cases/" + @tom.post("/cases", body("'probe':'{probe}','span':{span}")).text_at("id")
 }
+
+// Returns one of Fay's probes, which reads 2 too high, and the reference that showed that.
+pub fn Cooperative.traced_probe(self, name: Str) -> (Text, Text) {
+  (probe, reference) = (@field_probe(name), @spare_probe("reference"))
+  expect @calibrate(reference, "0").status() == 201
+  expect @compare((probe, "24"), (reference, "22")).status() == 201
+  (probe, reference)
+}
+
+pub fn Cooperative.approve(self, case_path: Str, offset: Str) -> Reply {
+  @ada.post("{case_path}/approve", body("'offset':{offset}"))
+}

@@ -6,7 +6,7 @@ import server/store
 import ./advice { Day }
 import ./case { Case }
 import ./links { Link }
-import ./measures { Moisture, Span }
+import ./measures { Moisture, Percent, Span }
 import ./records { Measurement, Probe, Signature }
 
 pub type Role = technician | agronomist | farmer
@@ -27,6 +27,15 @@ pub MeasurementIndexes is store.Indexes<Text, Measurement> {
   }
 }
 
+// Each probe's approved cases, in the order that they were approved.
+pub data CaseIndexes { approved: store.Index<(Text, Text)> }
+
+pub CaseIndexes is store.Indexes<Text, Case> {
+  fn add_keys(edit self, _id: Text, row: Case) {
+    if row.approval() is some(approval) { @approved.add((row.probe, approval.sequence)) }
+  }
+}
+
 pub type State {
   // By member id. Someone who has joined but has no role can't see or do anything.
   pub roles: store.Table<Text, Role> = store.Table(),
@@ -34,7 +43,7 @@ pub type State {
   pub readings: store.Table<ReadingKey, Moisture> = store.Table(),
   pub measurements: store.Table<Text, Measurement, store.InMemory, MeasurementIndexes> =
     store.Table(),
-  pub cases: store.Table<Text, Case> = store.Table(),
+  pub cases: store.Table<Text, Case, store.InMemory, CaseIndexes> = store.Table(),
 }
 
 pub State is store.Tables
@@ -68,7 +77,21 @@ pub fn State.days(self, probe: Str, span: Span) -> List<Day> {
     lowest = min(lowest, row.value())
   }
 
-  driest.map((date, value) => Day { date, driest: value, offset: 0 })
+  corrections = @corrections(probe)
+  driest.map((date, value) => {
+    latest = corrections.last_where(each => each.span.from <= date <= each.span.through)
+    Day { date, driest: value, offset: latest?.offset else 0 }
+  })
+}
+
+data Correction { span: Span, offset: Percent }
+
+fn State.corrections(self, probe: Str) -> List<Correction> {
+  @cases.all_by(it => it.approved).under(probe).map(row => {
+    approved = row.value()
+    approval = approved.approval() else panic("only approved cases are in this index")
+    Correction { span: approved.span, offset: approval.proposal.offset }
+  })
 }
 
 pub State is saved_state.Stored {
