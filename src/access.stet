@@ -4,13 +4,14 @@ import ./case { Case }
 import ./records { Probe }
 import ./state { Role, State }
 
-pub type Action = see_own_probes | see_everything | record | open_case | decide
+pub type Action = see_own_probes | see_everything | record | open_case | decide | acknowledge
 
 table may(role: Role, action: Action) -> Bool {
   _                          | :see_own_probes               => true
   :technician or :agronomist | :see_everything or :open_case => true
   :technician                | :record                       => true
   :agronomist                | :decide                       => true
+  :farmer                    | :acknowledge                  => true
   _                          | _                             => false
 }
 

@@ -12,20 +12,24 @@ pub data Approval {
   sequence: Text,
 }
 
-pub type Status = open | rejected(Remark) | awaiting_farmer(Approval) | closed(Approval)
+pub type Status =
+  | open
+  | rejected(Remark)
+  | awaiting_farmer(Approval)
+  | closed(approval: Approval, acknowledged: Signature?)
 
 pub data Case { probe: Text, span: Span, opened: Signature, status: Status = :open }
 
 pub fn Case.approval(self) -> read Approval? {
   match @status {
     :open | :rejected(_) => none
-    :awaiting_farmer(approval) | :closed(approval) => approval
+    :awaiting_farmer(approval) | :closed(approval, _) => approval
   }
 }
 
 pub fn Case.approve(edit self, take approval: Approval) {
   @status = if approval.changed_days.is_empty() {
-    :closed(approval)
+    :closed(approval, none)
   } else {
     :awaiting_farmer(approval)
   }
@@ -35,7 +39,8 @@ pub fn Case.approve(edit self, take approval: Approval) {
 pub fn Case.follows(self, earlier: Case) -> Bool {
   is_next = match earlier.status {
     :open => @status is not :open
-    :awaiting_farmer(_) | :rejected(_) | :closed(_) => false
+    :awaiting_farmer(approval) => @status is :closed(kept, _) and kept == approval
+    :rejected(_) | :closed(_, _) => false
   }
 
   is_next and @probe == earlier.probe and @span == earlier.span and @opened == earlier.opened

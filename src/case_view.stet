@@ -14,7 +14,7 @@ pub fn Stage.of(shown: Case) -> Stage {
     :open => :open
     :rejected(_) => :rejected
     :awaiting_farmer(_) => :awaiting_farmer
-    :closed(_) => :closed
+    :closed(_, _) => :closed
   }
 }
 
@@ -33,6 +33,7 @@ pub data CaseView {
   opened: Signature,
   rejected: Remark?,
   approval: ApprovalView?,
+  acknowledged: Signature?,
   // These two name other farmers' probes, so they're only filled in for staff.
   chain: List<Link>? = none,
   review: Review? = none,
@@ -54,5 +55,6 @@ pub fn CaseView.of(id: Str, shown: Case) -> CaseView {
       changed_days: approval.changed_days,
       signed: approval.signed,
     }),
+    acknowledged: if shown.status is :closed(_, acknowledged) { acknowledged } else { none },
   }
 }

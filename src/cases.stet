@@ -1,6 +1,7 @@
 // The routes that take a case from opening to closing.
 import error
 import json { Json }
+import time { Date }
 import server/http { Created, Reply, Request, Response, SignedIn }
 import server/verbs { Verbs }
 import ./access
@@ -20,6 +21,11 @@ pub fn add_routes(edit router: http.Router<Text>) {
   router.write("POST /cases", open)
   router.write("POST /cases/:id/approve", approve)
   router.write("POST /cases/:id/reject", reject)
+
+  // The body lists every changed day, and this is room for centuries of them.
+  router.with(http.Options { max_body: 2_000_000 }, group => {
+    group.write("POST /cases/:id/acknowledge", acknowledge)
+  })
 }
 
 data Filter is http.Query { probe: Text?, status: Stage? }
@@ -122,4 +128,27 @@ fn refuse_if_decided(found: Case) {
   if found.status is not :open {
     fail error.conflict("the case has already been decided", code: "already_decided")
   }
+}
+
+data Acknowledgment is Json { days: List<Date> }
+
+fn acknowledge(
+  caller: SignedIn<Text>,
+  request: Request,
+  id: Str,
+  sent: Acknowledgment,
+) -> Response {
+  database.write(request, caller, (state, tx) => {
+    var found = access.find_case(state, access.permit(state, tx.user_id, :acknowledge), id)
+    :awaiting_farmer(approval) = found.status
+      else fail error.conflict("the case isn't waiting for you", code: "not_awaiting_farmer")
+
+    if Set.of(sent.days) != Set.of(approval.changed_days.map(day => day.date)) {
+      fail error.conflict("those aren't the days that the case lists", code: "different_days")
+    }
+
+    found.status = :closed(approval, signature(tx))
+    state.cases.put(id, found)
+    http.json_of(200, CaseView.of(id, found))
+  })
 }

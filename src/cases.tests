@@ -1,5 +1,5 @@
 import server/scenarios
-import ./cooperative { february, with_cooperative }
+import ./cooperative { acknowledgment, appoint, february, with_cooperative }
 
 with scenarios
 
@@ -82,5 +82,54 @@ test "a farmer isn't shown the chain, which passes through other people's probes
     expect coop.tom.get(path).text_at("chain.0.to") == reference
     expect coop.fay.client.get(path).json_at("approval.offset") == "-2.00"
     expect not coop.fay.client.get(path).contains(reference)
+  })
+}
+
+// With an offset of -2, the 2nd and the 3rd fall below Fay's threshold of 20.
+const near_threshold: [(Str, Str, Str)] = [
+  ("2027-02-01", "06:00:00", "19"),
+  ("2027-02-02", "06:00:00", "20"),
+  ("2027-02-03", "06:00:00", "21.99"),
+  ("2027-02-04", "06:00:00", "22"),
+]
+
+test "a case that changes past advice closes only when its farmer acknowledges those days" {
+  with_cooperative(coop => {
+    (north, _) = coop.traced_probe("north")
+    _ = coop.send_readings(north, near_threshold)
+    (path, both) = (coop.open_case(north), acknowledgment(["2027-02-03", "2027-02-02"]))
+    (fay, gus) = (coop.fay.client, appoint(coop.admin, "gus", "farmer").client)
+    expect fay.post("{path}/acknowledge", both).text_at("error") == "not_awaiting_farmer"
+
+    expect coop.approve(path, "-2").text_at("status") == "awaiting_farmer"
+    expect fay.get(path).int_at("approval.changed_days.size") == 2
+    expect fay.get(path).json_at("approval.changed_days.0")
+      == `{"date":"2027-02-02","was":"hold","now":"irrigate"}`
+
+    expect coop.ada.post("{path}/acknowledge", both).status() == 403
+    expect gus.post("{path}/acknowledge", both).status() == 404
+    for wrong in [acknowledgment(["2027-02-02"]), acknowledgment(["2027-02-02", "2027-02-04"])] {
+      expect fay.post("{path}/acknowledge", wrong).text_at("error") == "different_days"
+    }
+
+    closed = fay.post("{path}/acknowledge", both)
+    expect closed.text_at("status") == "closed" and closed.text_at("acknowledged.by") == coop.fay.id
+    expect fay.post("{path}/acknowledge", both).text_at("error") == "not_awaiting_farmer"
+  })
+}
+
+test "the later approval wins, and lists what it changes from the earlier one" {
+  with_cooperative(coop => {
+    (north, reference) = coop.traced_probe("north")
+    _ = coop.send_readings(north, near_threshold)
+    (approved_last, approved_first) = (coop.open_case(north), coop.open_case(north))
+    expect coop.approve(approved_first, "-2").status() == 200
+
+    _ = coop.withdraw(coop.ada.get(approved_first).text_at("chain.1.measurement"))
+    expect coop.ada.get(approved_first).text_at("review.verdict") == "no_chain"
+    _ = coop.compare((north, "23"), (reference, "22"))
+    expect coop.approve(approved_last, "-1").json_at("approval.changed_days")
+      == `[{"date":"2027-02-03","was":"irrigate","now":"hold"}]`
+    expect coop.ada.get("/probes/{north}/advice?{february}").json_at("items.2.corrected") == "20.99"
   })
 }

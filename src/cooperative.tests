@@ -114,3 +114,7 @@ pub fn Cooperative.traced_probe(self, name: Str) -> (Text, Text) {
 pub fn Cooperative.approve(self, case_path: Str, offset: Str) -> Reply {
   @ada.post("{case_path}/approve", body("'offset':{offset}"))
 }
+
+pub fn acknowledgment(days: [Str]) -> Text {
+  body("'days':[{days.map(day => "'{day}'").join(",")}]")
+}

@@ -136,9 +136,23 @@ pub State is saved_state.Stored {
       cases.all_old_rows(before.cases, was => by_agronomist or was.status is not :open)
     kept_rightly_decided = tx.keeps_rule("only an agronomist decides a case", rightly_decided)
     proved require kept_rightly_decided
+
+    rightly_closed = cases.all_changes(before.cases, (_, _, now) => {
+      now is not some(later) or before.has_needed_acknowledgment(later, tx.user_id)
+    })
+
+    kept_rightly_closed =
+      tx.keeps_rule("changed advice is acknowledged by its farmer", rightly_closed)
+    proved require kept_rightly_closed
   }
 }
 
 fn is_withdrawal(earlier: Measurement, later: Measurement) -> Bool {
   earlier == Measurement { ..later, withdrawn: none }
+}
+
+fn State.has_needed_acknowledgment(self, saved: Case, user_id: Str) -> Bool {
+  :closed(approval, acknowledged) = saved.status else return true
+  approval.changed_days.is_empty()
+    or (acknowledged?.by == user_id and @probes.get(saved.probe)?.irrigation?.farmer == user_id)
 }

@@ -1,6 +1,8 @@
 // These tests break each rule in `State.rules` on purpose. The routes never do, so nothing else
 // would notice if a rule were weakened or removed.
-import ./case { Status }
+import ./advice { ChangedDay }
+import ./case { Approval, Status }
+import ./chains { Proposal }
 import ./measures { Difference }
 import ./records { Calibration, Irrigation, Remark }
 
@@ -111,4 +113,27 @@ test "only an agronomist decides a case, and nobody undoes that" {
   rule = "a case only moves forward"
   expect rule_against(with_case(rejected), "ada", :open) == rule
   expect broken_rule(with_case(:open), "ada", state => state.cases.remove("c")) == rule
+}
+
+fn approval_of(link: Link) -> Approval {
+  Approval {
+    proposal: Proposal { offset: link.difference, uncertainty: link.uncertainty, chain: [link] },
+    changed_days: [ChangedDay { date: year.from, was: :irrigate, now: :hold }],
+    signed: signed("ada"),
+    sequence: "1",
+  }
+}
+
+const sound = approval_of(Link.of("m", certified(1).finding))
+
+test "only the farmer's own acknowledgment closes a case that changed advice" {
+  rule = "changed advice is acknowledged by its farmer"
+  waiting = with_case(:awaiting_farmer(sound))
+  expect rule_against(waiting, "fay", :closed(sound, signed("fay"))) is none
+  expect rule_against(waiting, "ada", :closed(sound, signed("ada"))) == rule
+  expect rule_against(waiting, "ada", :closed(sound, signed("fay"))) == rule
+  expect rule_against(with_case(:open), "ada", :closed(sound, none)) == rule
+
+  emptied = Approval { ..sound, changed_days: [] }
+  expect rule_against(waiting, "ada", :closed(emptied, none)) == "a case only moves forward"
 }
