@@ -144,6 +144,12 @@ pub State is saved_state.Stored {
     kept_rightly_closed =
       tx.keeps_rule("changed advice is acknowledged by its farmer", rightly_closed)
     proved require kept_rightly_closed
+
+    approvals_are_traced = cases.all_changes(before.cases, (_, was, now) => {
+      was?.status is not some(:open) or (now is some(later) and before.bears_out(later))
+    })
+
+    tx.guard_rule("an approval has an unbroken chain", approvals_are_traced)
   }
 }
 
@@ -155,4 +161,17 @@ fn State.has_needed_acknowledgment(self, saved: Case, user_id: Str) -> Bool {
   :closed(approval, acknowledged) = saved.status else return true
   approval.changed_days.is_empty()
     or (acknowledged?.by == user_id and @probes.get(saved.probe)?.irrigation?.farmer == user_id)
+}
+
+// Checks an approval against the stored rows themselves, with no help from the index or the search.
+fn State.bears_out(self, decided: Case) -> Bool {
+  approval = decided.approval() else return true
+  approval.proposal.is_traced(decided.probe, decided.span)
+    and approval.proposal.chain.all(link => @has_standing(link))
+}
+
+fn State.has_standing(self, link: Link) -> Bool {
+  measurement = @measurements.get(link.measurement) else return false
+  stored = Link.of(link.measurement, measurement.finding)
+  measurement.withdrawn is none and (link == stored or link == stored.reversed())
 }

@@ -137,3 +137,19 @@ test "only the farmer's own acknowledgment closes a case that changed advice" {
   emptied = Approval { ..sound, changed_days: [] }
   expect rule_against(waiting, "ada", :closed(emptied, none)) == "a case only moves forward"
 }
+
+test "an approval's chain is made of stored measurements that still stand" {
+  rule = "an approval has an unbroken chain"
+  var before = with_case(:open)
+  expect rule_against(before, "ada", :awaiting_farmer(sound)) is none
+
+  invented = approval_of(Link.of("missing", certified(1).finding))
+  misquoted = approval_of(Link.of("m", certified(2).finding))
+  miscounted = Approval { ..sound, proposal: Proposal { ..sound.proposal, offset: 2 } }
+  for bad in [invented, misquoted, miscounted] {
+    expect rule_against(before, "ada", :awaiting_farmer(bad)) == rule
+  }
+
+  before.measurements.put("m", certified(1, withdrawn_by: "ada"))
+  expect rule_against(before, "ada", :awaiting_farmer(sound)) == rule
+}
