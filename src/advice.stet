@@ -18,6 +18,17 @@ pub data ChangedDay { date: Date, was: Advice, now: Advice }
 pub ChangedDay is Json
 
 pub fn changed_days(days: [Day], offset: Percent, threshold: Moisture) -> List<ChangedDay> {
+  // No day whose advice changes is kept from the farmer, and no other day is listed.
+  claim every day in days {
+    if crosses(day, offset, threshold) {
+      any listed in result { listed.date == day.date }
+    }
+  }
+
+  claim every listed in result {
+    any day in days { day.date == listed.date and crosses(day, offset, threshold) }
+  }
+
   compared = days.map(day => ChangedDay {
     date: day.date,
     was: advise(day.driest, day.offset, threshold),
@@ -25,4 +36,8 @@ pub fn changed_days(days: [Day], offset: Percent, threshold: Moisture) -> List<C
   })
 
   compared.filter(day => day.was != day.now)
+}
+
+spec fn crosses(day: Day, offset: Percent, threshold: Moisture) -> Bool {
+  (day.driest + day.offset < threshold) != (day.driest + offset < threshold)
 }

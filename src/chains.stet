@@ -41,3 +41,29 @@ fn least_uncertain_chain(usable: [Link], probe: Str) -> List<Link>? {
     if ends[edge].0 == path.nodes[step] { usable[edge] } else { usable[edge].reversed() }
   })
 }
+
+// If every measurement in a chain is as good as it says, the probe's true offset is within the
+// proposal's uncertainty.
+pub proof fn uncertainty_is_never_understated(
+  proposal: Proposal,
+  probe: Str,
+  span: Span,
+  truth: Map<Text, Percent>,
+) {
+  require proposal.is_traced(probe, span), truth.get(laboratory) == 0
+  require every link in proposal.chain { link.fits(truth) }
+  claim truth.get(probe) is some(actual)
+    and proposal.offset - proposal.uncertainty <= actual <= proposal.offset + proposal.uncertainty
+
+  links.errors_add_up(proposal.chain, truth)
+}
+
+// No comparison in a chain was made before its reference's certificate began, or after it ran out.
+pub proof fn reference_was_in_calibration(proposal: Proposal, probe: Str, span: Span) {
+  require proposal.is_traced(probe, span)
+  claim every link in proposal.chain {
+    if link.from != laboratory and link.to != laboratory {
+      proposal.chain[0].dates.from <= link.dates.from <= proposal.chain[0].dates.through
+    }
+  }
+}

@@ -1,7 +1,7 @@
 // Measurements as the edges of a graph. Its points are the probes and the laboratory, whose offset
 // is 0 by definition, so a calibration is just a comparison with the laboratory.
 import ./measures { Difference, Percent, Span, Uncertainty }
-import ./records { Finding }
+import ./records { Comparison, Finding }
 
 // A probe's id is hexadecimal, so no probe has this one.
 pub const laboratory = "laboratory"
@@ -52,8 +52,8 @@ pub fn Link.can_support(self, span: Span) -> Bool {
 pub fn Link.fits(self, offsets: Map<Text, Percent>) -> Bool {
   from = offsets.get(@from) else return false
   to = offsets.get(@to) else return false
-  miss = i128(to.units) - i128(from.units) - i128(@difference.units)
-  -@uncertainty.units <= miss <= @uncertainty.units
+  gap = i128(to.units) - i128(from.units) - i128(@difference.units)
+  -@uncertainty.units <= gap <= @uncertainty.units
 }
 
 // Whether the links lead from `start` to `end` with no gap.
@@ -67,6 +67,32 @@ pub fn leads(path: [Link], start: Str, end: Str) -> Bool {
 pub fn total_difference(path: [Link]) -> Percent { path.sum(link => link.difference) }
 
 pub fn total_uncertainty(path: [Link]) -> Percent { path.sum(link => link.uncertainty) }
+
+// How far a path's total is from the real difference between its ends, if these are the offsets.
+pub spec fn miss(path: [Link], offsets: Map<Text, Percent>) -> Int {
+  if path.size == 0 { return 0 }
+  start = offsets.get(path[0].from)?.units else 0
+  end = offsets.get(path[path.size - 1].to)?.units else 0
+  end - start - path.sum(link => link.difference.units)
+}
+
+// If each link of a path is right to within its uncertainty, the path is right to within their sum.
+pub proof fn errors_add_up(path: [Link], offsets: Map<Text, Percent>) {
+  require every i in 1..path.size { path[i - 1].to == path[i].from }
+  require every link in path { link.fits(offsets) }
+  claim miss(path, offsets).abs() <= path.sum(link => link.uncertainty.units)
+
+  if path.size > 0 { errors_add_up(path[..path.size - 1], offsets) }
+}
+
+// The sign is right: offsets that correct both readings to the same moisture fit the comparison.
+pub proof fn equal_soil_fits(id: Str, comparison: Comparison, offsets: Map<Text, Percent>) {
+  require offsets.get(comparison.first.probe) is some(first)
+    and offsets.get(comparison.second.probe) is some(second)
+    and comparison.first.reading + first == comparison.second.reading + second
+  claim Link.of(id, :comparison(comparison)).fits(offsets)
+  claim Link.of(id, :comparison(comparison)).reversed().fits(offsets)
+}
 
 // The points as the graph library wants them. `ends[i]` is the two ends of the i-th link.
 pub data Numbering { points: Map<Text, Size>, ends: List<(Int, Int)> }

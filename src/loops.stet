@@ -13,9 +13,23 @@ pub data Contradiction { disagreement: Percent, uncertainty: Percent, links: Lis
 pub Contradiction is Json
 
 pub fn find_contradiction(evidence: [Link]) -> Contradiction? {
+  claim if result is none {
+    every path: List<Link> {
+      if is_loop_of(path, evidence) { agrees(path) }
+    }
+  }
+
+  claim if result is some(found) { is_loop(found.links) and not agrees(found.links) }
+
   match reconcile(evidence) {
     :offsets(offsets) => {
       if not evidence.all(link => link.fits(offsets)) { panic("the offsets don't fit a link") }
+      prove every path: List<Link> {
+        if is_loop_of(path, evidence) { agrees(path) }
+      } by {
+        fitting_loops_agree(path, evidence, offsets)
+      }
+
       none
     }
     :cycle(path) => {
@@ -52,4 +66,24 @@ fn reconcile(evidence: [Link]) -> Reconciled {
   }
 
   :offsets(offsets)
+}
+
+// A loop may follow each of its links in either direction.
+pub spec fn is_loop_of(path: [Link], evidence: [Link]) -> Bool {
+  path.size > 0
+    and path[path.size - 1].to == path[0].from
+    and every i in 1..path.size { path[i - 1].to == path[i].from }
+    and every link in path { evidence.has(link) or evidence.has(link.reversed()) }
+}
+
+pub spec fn agrees(path: [Link]) -> Bool {
+  path.sum(link => link.difference.units).abs() <= path.sum(link => link.uncertainty.units)
+}
+
+// This also means that measurements which are as good as they say never contradict each other.
+pub proof fn fitting_loops_agree(path: [Link], evidence: [Link], offsets: Map<Text, Percent>) {
+  require every link in evidence { link.fits(offsets) }
+  claim if is_loop_of(path, evidence) { agrees(path) }
+
+  if is_loop_of(path, evidence) { links.errors_add_up(path, offsets) }
 }

@@ -8,7 +8,7 @@ import ./access
 import ./advice { Advice }
 import ./api { Dates, Page, Paging }
 import ./measures { Moisture, Percent }
-import ./state { database, ReadingKey }
+import ./state { database, ReadingKey, Readings }
 
 pub fn add_routes(edit router: http.Router<Text>) {
   router.write("POST /probes/:id/readings", record)
@@ -24,23 +24,36 @@ data Recorded is Json { added: Int }
 fn record(caller: SignedIn<Text>, request: Request, id: Str, batch: Batch) -> Response {
   database.write(request, caller, (state, tx) => {
     _ = access.probe(state, access.permit(state, tx.user_id, :record), id)
-    var added = 0
-    for reading in batch.readings {
-      api.refuse_future(reading.date, tx.now)
-      key: ReadingKey = (id, reading.date, reading.time)
-      match state.readings.get(key) {
-        none => {
-          state.readings.insert(key, reading.value)
-          added += 1
-        }
-        some(stored) => if stored != reading.value {
-          fail error.conflict("a raw reading can't be altered", code: "reading_exists")
-        }
+    for reading in batch.readings { api.refuse_future(reading.date, tx.now) }
+    http.json_of(200, Recorded { added: add_new(edit state.readings, id, batch.readings) })
+  })
+}
+
+// Returns how many were new.
+fn add_new(edit stored: Readings, probe: Str, sent: [Reading]) -> Int {
+  claim keeps_all(old stored, stored)
+
+  var added = 0
+  for reading in sent {
+    invariant keeps_all(old stored, stored)
+
+    key: ReadingKey = (probe, reading.date, reading.time)
+    match stored.get(key) {
+      none => {
+        stored.insert(key, reading.value)
+        added += 1
+      }
+      some(value) => if value != reading.value {
+        fail error.conflict("a raw reading can't be altered", code: "reading_exists")
       }
     }
+  }
 
-    http.json_of(200, Recorded { added })
-  })
+  added
+}
+
+spec fn keeps_all(before: Readings, after: Readings) -> Bool {
+  every key: ReadingKey { before.row(key) is none or after.row(key) == before.row(key) }
 }
 
 fn list(

@@ -17,6 +17,7 @@ pub const admin_rank = 1
 
 // The probe, and the farm's own date and time.
 pub type ReadingKey = (Text, Date, TimeOfDay)
+pub type Readings = store.Table<ReadingKey, Moisture>
 
 pub data MeasurementIndexes { probe: store.Index<Text>, last_day: store.Index<Date> }
 
@@ -40,7 +41,7 @@ pub type State {
   // By member id. Someone who has joined but has no role can't see or do anything.
   pub roles: store.Table<Text, Role> = store.Table(),
   pub probes: store.Table<Text, Probe> = store.Table(),
-  pub readings: store.Table<ReadingKey, Moisture> = store.Table(),
+  pub readings: Readings = store.Table(),
   pub measurements: store.Table<Text, Measurement, store.InMemory, MeasurementIndexes> =
     store.Table(),
   pub cases: store.Table<Text, Case, store.InMemory, CaseIndexes> = store.Table(),
