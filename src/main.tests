@@ -1,0 +1,132 @@
+// Tests of the whole server: races, crashes, and every route as every kind of caller.
+import tasks
+import server/access_test { Customer }
+import server/request_search
+import server/scenarios { power_loss, start }
+import ./cooperative {
+  Cooperative, acknowledgment, appoint, february, logged_in, with_cooperative, with_server,
+}
+
+with scenarios
+
+// Returns a probe and its open case, whose approval would change the advice for February 2.
+fn case_that_changes_advice(coop: Cooperative, name: Str) -> (Text, Text) {
+  (probe, _) = coop.traced_probe(name)
+  _ = coop.send_readings(probe, [("2027-02-02", "06:00:00", "21")])
+  (probe, coop.open_case(probe))
+}
+
+test "of two decisions at once, only one counts" {
+  with_cooperative(coop => {
+    (_, path) = case_that_changes_advice(coop, "north")
+    statuses = simulate(only: [], () => tasks.map_index(2, i => {
+      if i == 0 {
+        coop.approve(path, "-2").status()
+      } else {
+        coop.ada.post("{path}/reject", `{"reason":"no"}`).status()
+      }
+    }))
+
+    expect statuses.sorted() == [200, 409]
+    expect coop.ada.get(path).text_at("status")
+      == if statuses[0] == 200 { "awaiting_farmer" } else { "rejected" }
+  })
+}
+
+test "of two cases that are approved at once, just one changes the day's advice" {
+  with_cooperative(coop => {
+    (north, first) = case_that_changes_advice(coop, "north")
+    paths = [first, coop.open_case(north)]
+    stages = simulate(
+      only: [],
+      () => tasks.map_index(2, i => coop.approve(paths[i], "-2").text_at("status")),
+    )
+    expect stages.sorted() == ["awaiting_farmer", "closed"]
+  })
+}
+
+test "of two values sent at once for the same reading, the accepted one is kept" {
+  with_cooperative(coop => {
+    (north, values) = (coop.field_probe("north"), ["20.00", "21.00"])
+    statuses = simulate(only: [], () => tasks.map_index(2, i => {
+      coop.send_readings(north, [("2027-02-02", "06:00:00", values[i])]).status()
+    }))
+
+    expect statuses.sorted() == [200, 409]
+    expect coop.ada.get("/probes/{north}/readings?{february}").json_at("items.0.value")
+      == if statuses[0] == 200 { values[0] } else { values[1] }
+  })
+}
+
+test "whatever fails, the advice changes only together with the case that tells the farmer" {
+  with_cooperative(coop => {
+    (north, path) = case_that_changes_advice(coop, "north")
+    reply = simulate(() => coop.approve(path, "-2"))
+    power_loss()
+    start([])
+
+    is_approved = coop.ada.get(path).text_at("status") == "awaiting_farmer"
+    advised = coop.ada.get("/probes/{north}/advice?{february}").text_at("items.0.advice")
+    expect advised == if is_approved { "irrigate" } else { "hold" }
+    if reply.end is :status(200) { expect is_approved }
+  })
+}
+
+fn with_staff(scene: fn()) {
+  with_server(() => {
+    admin = logged_in("admin")
+    _ = appoint(admin, "tom", "technician")
+    _ = appoint(admin, "ada", "agronomist")
+    scene()
+  })
+}
+
+// A customer is a farmer, and the staff serve them all.
+fn set_up_farmer(name: Str) -> Customer {
+  admin = logged_in("admin")
+  coop = Cooperative {
+    admin,
+    tom: logged_in("tom"),
+    ada: logged_in("ada"),
+    fay: appoint(admin, name, "farmer"),
+  }
+
+  (probe, path) = case_that_changes_advice(coop, name)
+  _ = coop.approve(path, "-2")
+  _ = coop.fay.client.post("{path}/acknowledge", acknowledgment(["2027-02-02"]))
+  _ = coop.open_case(probe)
+  for part in ["readings", "advice"] {
+    _ = coop.fay.client.get("/probes/{probe}/{part}?{february}")
+  }
+
+  spare = logged_in(name)
+  Customer {
+    people: [coop.fay.client],
+    staff: [coop.ada, coop.tom, admin],
+    staff_only: [
+      "/people/*",
+      "POST /probes",
+      "POST /probes/:id/readings",
+      "/probes/:id/measurements",
+      "/probes/:id/proposal",
+      "/calibrations",
+      "/comparisons",
+      "/measurements/*",
+      "/contradictions",
+      "POST /cases",
+      "/cases/:id/approve",
+      "/cases/:id/reject",
+    ],
+    leavers: [(spare, spare.new_request("POST", "/logout", ""))],
+  }
+}
+
+test "each route keeps farmers apart" {
+  set_time_limit(5m)
+  access_test.run(with_staff, set_up_farmer)
+}
+
+test "no sequence of requests breaks a rule" (seed: request_search.Seed) {
+  set_time_limit(5m)
+  request_search.run(with_staff, seed, set_up_farmer)
+}
