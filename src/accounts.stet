@@ -4,10 +4,12 @@ import json { Json }
 import server/http { Anyone, NoLimit, Request, Response, SignedIn, Staff }
 import server/members
 import server/verbs { Verbs }
+import ./api { Page, Paging }
 import ./state { database, Role }
 
 pub fn add_routes(edit router: http.Router<Text>) {
   router.write("POST /logout", log_out)
+  router.read("GET /people", list)
   router.write("PUT /people/:id/role", set_role)
   router.write("DELETE /people/:id/role", remove_role)
 
@@ -29,6 +31,15 @@ fn log_in(_: Anyone<NoLimit>, request: Request) -> Response {
 
 fn log_out(caller: SignedIn<Text>, request: Request) -> Response {
   members.log_out(request, caller, database)
+}
+
+data Account is Json { id: Text, name: Text, role: Role? }
+
+fn list(_: Staff<Text>, paging: Paging) -> Page<Account> {
+  state = database.state()
+  found = database.members().list(paging.cursor, paging.limit)
+  items = found.items.map(it => Account { id: it.id, name: it.name, role: state.roles.get(it.id) })
+  Page { items, next: found.next }
 }
 
 data NewRole is Json { role: Role }

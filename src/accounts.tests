@@ -16,3 +16,13 @@ test "only the administrator hands out roles, and only to members" {
     expect admin.delete(path).status() == 204
   })
 }
+
+test "the administrator sees who has which role" {
+  with_server(() => {
+    admin = logged_in("admin")
+    fay = appoint(admin, "fay", "farmer")
+    second = admin.get("/people?cursor={admin.get("/people?limit=1").text_at("next")}")
+    expect second.text_at("items.0.id") == fay.id and second.text_at("items.0.role") == "farmer"
+    expect fay.client.get("/people").status() == 403
+  })
+}
