@@ -1,0 +1,116 @@
+// Takes one large case through the built server: a chain of 1,000 probes, and ten years of days
+// whose advice changes. Tests of behavior, races and failures go in src/.
+import exec
+import json { Json }
+import settings
+import time { Date }
+import web
+
+const probe_count = 1_000
+const first_day = Date { year: 2010, month: 1, day: 1 }
+const last_day = Date { year: 2019, month: 12, day: 31 }
+const password = "a long password"
+
+// Starts the server, and waits until it says that it's ready.
+fn start() -> exec.Child {
+  program = settings.program("PROGRAM") else panic("PROGRAM isn't set")
+  options = exec.Start {
+    output: :pipe,
+    settings: [
+      exec.EnvVar { name: "ADMIN_NAME", value: "admin" },
+      exec.EnvVar { name: "ADMIN_PASSWORD", value: password },
+    ],
+    overrides: exec.any_environment(),
+  }
+
+  :started(server) = exec.start(program, options) else panic("the server didn't start")
+  if Exec.stream(server, :output)?.next() is none { panic("the server didn't start") }
+  server
+}
+
+data Saved is Json { id: Text }
+data Session is Json { id: Text, token: Text }
+data Case is Json { status: Text }
+data Recorded is Json { added: Int }
+data Reading is Json { date: Date, time: Text, value: Int }
+data Person { id: Text, client: web.Client }
+
+fn enter(route: Str, name: Str) -> Person {
+  url = settings.url("URL") else panic("URL isn't set")
+  var client = web.Client { site: web.site(url) }
+  login = json.object().put("name", name).put("password", password)
+  session = client.post_json<Session>("/{route}", login.finish())
+  client.auth = web.bearer_from_secret(copy session.token, url)
+  Person { id: session.id, client }
+}
+
+fn appoint(admin: Person, role: Str) -> Person {
+  person = enter("join", role)
+  request = web.Request { method: "PUT", body: :json(json.object().put("role", role).finish()) }
+  _ = admin.client.request("/people/{person.id}/role", request)
+  person
+}
+
+fn span() -> json.Writer {
+  json.object().put("from", first_day).put("through", last_day)
+}
+
+fn add_probe(technician: Person, farmer: Person) -> Text {
+  irrigation = json.object().put("farmer", farmer.id).put("threshold", 20)
+  probe = json.object().put("name", "probe").object("irrigation", irrigation)
+  technician.client.post_json<Saved>("/probes", probe.finish()).id
+}
+
+// Every probe reads 2 too high. Returns the one that's farthest from the reference.
+fn add_chain(technician: Person, farmer: Person) -> Text {
+  var last = add_probe(technician, farmer)
+  calibration = json.object()
+    .put("probe", last)
+    .put("certificate", "L-1")
+    .object("valid", span())
+    .put("offset", -2)
+    .put("uncertainty", 0.01)
+  _ = technician.client.post_json<Saved>("/calibrations", calibration.finish())
+
+  for _ in 1..probe_count {
+    next = add_probe(technician, farmer)
+    comparison = json.object()
+      .put("date", first_day)
+      .put("uncertainty", 0.01)
+      .object("first", json.object().put("probe", last).put("reading", 25))
+      .object("second", json.object().put("probe", next).put("reading", 25))
+    _ = technician.client.post_json<Saved>("/comparisons", comparison.finish())
+    last = next
+  }
+
+  last
+}
+
+fn main() {
+  var server = start()
+  admin = enter("login", "admin")
+  technician = appoint(admin, "technician")
+  agronomist = appoint(admin, "agronomist")
+  farmer = appoint(admin, "farmer")
+
+  probe = add_chain(technician, farmer)
+  days = first_day.through(last_day)
+  for dates in days.chunks(1_000) {
+    batch =
+      json.object().put("readings", dates.map(date => Reading { date, time: "06:00", value: 21 }))
+    _ = technician.client.post_json<Recorded>("/probes/{probe}/readings", batch.finish())
+  }
+
+  opening = json.object().put("probe", probe).object("span", span()).finish()
+  id = technician.client.post_json<Saved>("/cases", opening).id
+  approved = agronomist.client.post_json<Case>("/cases/{id}/approve", `{"offset":-2}`)
+  if approved.status != "awaiting_farmer" { panic("the case didn't wait for the farmer") }
+
+  // The approval and its days are really on the disk.
+  _ = exec.stop(server, :kill, 0s)
+  server = start()
+  acknowledgment = json.object().put("days", days).finish()
+  closed = farmer.client.post_json<Case>("/cases/{id}/acknowledge", acknowledgment)
+  if closed.status != "closed" { panic("the case didn't close") }
+  if exec.stop(server, :term, 10s) is not :exited(0) { panic("the server didn't stop cleanly") }
+}
