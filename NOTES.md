@@ -10,7 +10,8 @@ otherwise.
    span that crosses a recalibration takes two cases.
 2. **When does an approval rely on a loop?** When the loop's measurements lie on any chain from the
    laboratory to the probe, and not just on the one chain that was chosen. A loop that only hangs
-   off to one side blocks nothing.
+   off to one side blocks nothing. Nor does a comparison from outside the span, since probes drift,
+   so the agronomist has to judge whether a case's dates were fairly chosen.
 3. **How does uncertainty add up?** As a plain sum, which is the worst case, and not in quadrature.
 4. **Does an offset wait for the farmer?** No. It applies from the approval, so that the field stops
    getting advice that is known to be wrong. The case stays open until the farmer acknowledges.
@@ -32,7 +33,9 @@ otherwise.
 7. No other farmer sees my probes, readings or cases.
 
 ## Other rules
-- A calibration that covers only part of a span can't start a chain, but still counts in loops.
+- A calibration that covers only part of a span can't start a chain, but still counts in loops. So if
+  an early recalibration disagrees with the old certificate, withdraw that one and enter it again
+  with its real last day.
 - Of several chains, the one with the least uncertainty is used. They aren't averaged.
 - A date is refused as in the future only if it hasn't begun anywhere on Earth. That applies to a
   reading, a comparison and the first day of a calibration.
@@ -42,3 +45,5 @@ otherwise.
 - The changed days are fixed at the approval, and are those that had a reading by then, including
   today. A reading that arrives later is corrected from the start, and adds no day to the list.
 - A corrected value isn't clamped, so it can be below 0 or above 100.
+- Accounts aren't deleted, and there's no way to change or reset a password. Someone who leaves loses
+  their role.

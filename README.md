@@ -2,3 +2,115 @@
 
 An HTTP service that traces side-by-side comparisons of soil probes back to a laboratory
 calibration, proposes an offset for each probe, and finds comparisons that contradict each other.
+An agronomist approves an offset for a span of dates. If that changes past irrigation advice, the
+case stays open until the farmer acknowledges the days. [NOTES.md](NOTES.md) has the rules, and the
+choices that were made where the spec is silent.
+
+## Running it
+
+```sh
+stet build
+ADMIN_NAME=admin ADMIN_PASSWORD='a long password' tmp/main
+```
+
+It listens on `HOST` and `PORT` (127.0.0.1:8080), and keeps its data in the folder `DATA` (data/).
+In another shell, this takes one case from start to finish:
+
+```sh
+url=http://127.0.0.1:8080
+field() { grep -o "\"$1\":\"[^\"]*" | head -1 | cut -d'"' -f4; }
+send() { curl -s -X "$2" "$url$3" -H "Authorization: Bearer $1" ${4:+--json "$4"}; echo; }
+enter() { curl -s "$url/$1" --json '{"name":"'$2'","password":"a long password"}'; }
+
+# People join, and the administrator gives each a role.
+admin=$(enter login admin | field token)
+for role in technician agronomist farmer; do
+  member=$(enter join $role | field id)
+  send $admin PUT /people/$member/role '{"role":"'$role'"}'
+done
+technician=$(enter login technician | field token)
+agronomist=$(enter login agronomist | field token)
+farmer=$(enter login farmer | field token)
+
+# The farmer's probe reads 2 points above a calibrated reference.
+reference=$(send $technician POST /probes '{"name":"reference"}' | field id)
+north=$(send $technician POST /probes \
+  '{"name":"north","irrigation":{"farmer":"'$member'","threshold":20}}' | field id)
+send $technician POST /calibrations '{"probe":"'$reference'","certificate":"L-204",
+  "valid":{"from":"2026-01-01","through":"2026-12-31"},"offset":0,"uncertainty":0.2}'
+send $technician POST /comparisons '{"date":"2026-06-10","uncertainty":0.5,
+  "first":{"probe":"'$reference'","reading":22},"second":{"probe":"'$north'","reading":24}}'
+send $technician POST /probes/$north/readings \
+  '{"readings":[{"date":"2026-06-02","time":"06:00","value":21}]}'
+
+# The proposal is -2.00, give or take 0.70, which turns June 2 from "hold" to "irrigate".
+id=$(send $technician POST /cases \
+  '{"probe":"'$north'","span":{"from":"2026-06-01","through":"2026-08-31"}}' | field id)
+send $agronomist GET /cases/$id
+send $agronomist POST /cases/$id/approve '{"offset":-2}'
+send $farmer POST /cases/$id/acknowledge '{"days":["2026-06-02"]}'
+send $farmer GET "/probes/$north/advice?from=2026-06-01&through=2026-06-30"
+```
+
+## Routes
+
+Moisture is in percent, from 0 to 100, with up to two decimal places. An offset is added to a raw
+reading, and an uncertainty is above 0. Dates and times are the farm's own, and a span includes both
+of its ends. *Staff* are technicians and agronomists. A farmer sees only their own probes and cases.
+
+| Route | Who | What it does |
+|-|-|-|
+| `POST /join`, `/login`, `/logout` | anyone | Starts or ends a session. A new member has no role |
+| `GET /people` | administrator | Lists members, with their ids and roles |
+| `PUT`, `DELETE /people/:id/role` | administrator | Gives a member one role, or takes it away |
+| `POST /probes` | technician | Registers a probe. Without `irrigation`, it gives no advice |
+| `GET /probes`, `/probes/:id` | staff, farmer | Shows probes |
+| `POST /probes/:id/readings` | technician | Saves a whole batch or none of it. Repeats are ignored |
+| `GET /probes/:id/readings?from&through` | staff, farmer | Lists raw readings |
+| `GET /probes/:id/advice?from&through` | staff, farmer | Gives each day's offset and advice |
+| `POST /calibrations`, `/comparisons` | technician | Records a measurement |
+| `GET /measurements/:id`, `/probes/:id/measurements` | staff | Shows measurements |
+| `POST /measurements/:id/withdraw` | agronomist | Sets one aside, with a `reason` |
+| `GET /probes/:id/proposal?from&through` | staff | Gives a `verdict` of `supported`, `contradicted` or `no_chain`, with the chain and any loop |
+| `GET /contradictions?from&through` | staff | Shows one disagreeing loop from each group of interlocking loops |
+| `POST /cases` | staff | Opens a case for a probe and a span |
+| `GET /cases?probe&status`, `/cases/:id` | staff, farmer | Shows cases. For one case, staff also get its approved `chain`, and today's verdict as `review` |
+| `POST /cases/:id/approve` | agronomist | Applies the `offset`, or gets 409 `no_chain`, `contradicted` or `different_offset` |
+| `POST /cases/:id/reject` | agronomist | Ends an open case, with a `reason` |
+| `POST /cases/:id/acknowledge` | its farmer | Closes a case, given exactly the listed `days` |
+| `GET /healthz` | anyone | Says that the server is up |
+
+A case is `open`, `rejected`, `awaiting_farmer` or `closed`. A list that has a `next` takes it as
+`?cursor=`, and a `limit` of up to 1,000. An error is `{"error": code, "message": text}`. A body may
+be 64 KiB, which is about 1,200 readings, and an acknowledgment may be 2 MB.
+
+All data is held in memory as well as on disk. With 5,000 probes, 100,000 comparisons and a million
+readings in one span, the server used 190 MB, and an approval took under 0.3 s. One that needs over
+about a second is refused with 422, and has to be split into shorter spans.
+
+## What's proved, and what isn't
+
+**Proved for every route,** trusting the store, and checked again as each change is saved:
+- A raw reading or a probe is never altered or removed.
+- A calibration or a comparison can only be withdrawn, once, by an agronomist.
+- Only an agronomist decides a case, and the decision is never rewritten.
+- A case that lists changed days is closed only by its probe's farmer.
+
+**Proved of the arithmetic:**
+- If each measurement in a chain is as good as it says, and the probes didn't drift during the span,
+  the true offset is within the proposal's uncertainty, and no loop of such measurements disagrees.
+- Of the days that were found, exactly those whose advice changes are listed. Finding each day's
+  driest reading and current offset is only tested.
+
+**Checked on every call:**
+- An approved chain runs unbroken from a calibration to the probe, is made of stored measurements
+  that haven't been withdrawn, and adds up to the offset. It's proved that in a chain which passes,
+  every comparison was made while that calibration was valid.
+- The search for a disagreeing loop checks its own answer. It's proved that an answer which passes
+  misses no such loop among the measurements that it was given. Choosing those is only tested.
+
+**Only tested:**
+- That a chain is found whenever there is one, that it's the least uncertain, and which loops block
+  an approval. These are compared with trying every chain and loop of small generated networks.
+- Who may see and record what, that the farmer has to name exactly the listed days, and the replies.
+- Requests that race, and crashes and disk faults during an approval.
