@@ -39,6 +39,9 @@ pub fn Link.of(measurement: Str, finding: Finding) -> Link {
 }
 
 pub fn Link.reversed(self) -> Link {
+  claim result.from == @to and result.to == @from
+  claim result.difference + @difference == 0 and result.uncertainty == @uncertainty
+
   Link { ..self, from: @to, to: @from, difference: -@difference }
 }
 
