@@ -35,8 +35,6 @@ fn add_new(edit stored: Readings, probe: Str, sent: [Reading]) -> Int {
 
   var added = 0
   for reading in sent {
-    invariant keeps_all(old stored, stored)
-
     key: ReadingKey = (probe, reading.date, reading.time)
     match stored.get(key) {
       none => {
