@@ -97,8 +97,8 @@ about a second is refused with 422, and has to be split into shorter spans.
 - A case that lists changed days is closed only by its probe's farmer.
 
 **Proved of the arithmetic:**
-- If each measurement in a chain is as good as it says, and the probes didn't drift during the span,
-  the true offset is within the proposal's uncertainty, and no loop of such measurements disagrees.
+- If each measurement is as good as it says, and the probes didn't drift during the span, no loop
+  disagrees, and the true offset is within the uncertainty of any chain that passes the check below.
 - Of the days that were found, exactly those whose advice changes are listed. Finding each day's
   driest reading and current offset is only tested.
 
