@@ -1,6 +1,7 @@
 // Traces a probe back to the laboratory.
 import graph
 import json { Json }
+import time { Date }
 import ./links { Link, Numbering, laboratory, laboratory_number }
 import ./measures { Percent, Span }
 
@@ -58,9 +59,15 @@ pub proof fn uncertainty_is_never_understated(
   links.errors_add_up(proposal.chain, truth)
 }
 
-// No comparison in a chain was made before its reference's certificate began, or after it ran out.
+// No day that's corrected, and no comparison in the chain, comes before its reference's certificate
+// began or after it ran out.
 pub proof fn reference_was_in_calibration(proposal: Proposal, probe: Str, span: Span) {
   require proposal.is_traced(probe, span)
+  claim proposal.chain[0].from == laboratory
+  claim every date: Date {
+    if span.has(date) { proposal.chain[0].dates.has(date) }
+  }
+
   claim every link in proposal.chain {
     if link.from != laboratory and link.to != laboratory {
       proposal.chain[0].dates.from <= link.dates.from <= proposal.chain[0].dates.through

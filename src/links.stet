@@ -17,6 +17,25 @@ pub data Link {
 }
 
 pub fn Link.of(measurement: Str, finding: Finding) -> Link {
+  // The search and the check of a saved chain both call this, so a slip here would fool them both.
+  claim result.measurement == measurement
+  claim if finding is :calibration(calibration) {
+    result.from == laboratory
+      and result.to == calibration.probe
+      and result.difference == calibration.offset
+      and result.uncertainty == calibration.uncertainty
+      and result.dates == calibration.valid
+  }
+
+  claim if finding is :comparison(comparison) {
+    result.from == comparison.first.probe
+      and result.to == comparison.second.probe
+      and comparison.second.reading + result.difference == comparison.first.reading
+      and result.uncertainty == comparison.uncertainty
+      and result.dates.from == comparison.date
+      and result.dates.through == comparison.date
+  }
+
   dates = finding.dates()
   match finding {
     :calibration(calibration) => Link {
@@ -41,6 +60,7 @@ pub fn Link.of(measurement: Str, finding: Finding) -> Link {
 pub fn Link.reversed(self) -> Link {
   claim result.from == @to and result.to == @from
   claim result.difference + @difference == 0 and result.uncertainty == @uncertainty
+  claim result.measurement == @measurement and result.dates == @dates
 
   Link { ..self, from: @to, to: @from, difference: -@difference }
 }

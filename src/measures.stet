@@ -15,8 +15,16 @@ pub type Uncertainty = Percent where 0 < it <= 100
 // A run of days, including both ends.
 pub data Span { from: Date, through: Date } where from <= through
 
-pub fn Span.covers(self, other: Span) -> Bool { @from <= other.from and other.through <= @through }
+pub spec fn Span.has(self, date: Date) -> Bool { @from <= date <= @through }
+
+pub fn Span.covers(self, other: Span) -> Bool {
+  claim result == (@has(other.from) and @has(other.through))
+
+  @from <= other.from and other.through <= @through
+}
 
 pub fn Span.overlaps(self, other: Span) -> Bool {
+  claim result == (@has(other.from) or other.has(@from))
+
   @from <= other.through and other.from <= @through
 }

@@ -38,3 +38,20 @@ test "a contradiction shows in the spans that hold all of it, until a comparison
     expect coop.ada.get("/contradictions?{february}").int_at("items.size") == 0
   })
 }
+
+test "a chain quotes each measurement as it was recorded, whichever way it's followed" {
+  with_cooperative(coop => {
+    (north, reference) = (coop.field_probe("north"), coop.spare_probe("reference"))
+    _ = coop.calibrate(reference, "0.3", through: "2027-06-30")
+    sides: List<(Str, Str)> = [(reference, "22"), (north, "24")]
+    first = each(0, 1)
+    _ = coop.compare(sides[first], sides[1 - first])
+
+    reply = coop.ada.get("/probes/{north}/proposal?{february}")
+    fields = ["difference", "uncertainty", "dates"]
+    expect fields.map(field => reply.json_at("chain.0.{field}"))
+      == ["0.30", "0.20", `{"from":"2027-01-01","through":"2027-06-30"}`]
+    expect fields.map(field => reply.json_at("chain.1.{field}"))
+      == ["-2.00", "0.50", `{"from":"2027-02-10","through":"2027-02-10"}`]
+  })
+}
