@@ -55,3 +55,16 @@ test "a chain quotes each measurement as it was recorded, whichever way it's fol
       == ["-2.00", "0.50", `{"from":"2027-02-10","through":"2027-02-10"}`]
   })
 }
+
+test "a calibration counts in loops if it shares even one day with the span" {
+  with_cooperative(coop => {
+    reference = coop.spare_probe("reference")
+    path = "/probes/{reference}/proposal?{february}"
+    _ = coop.calibrate(reference, "0")
+    _ = coop.calibrate(reference, "3", through: "2027-01-31")
+    expect coop.ada.get(path).text_at("verdict") == "supported"
+
+    _ = coop.calibrate(reference, "3", through: "2027-02-01")
+    expect coop.ada.get(path).text_at("verdict") == "contradicted"
+  })
+}

@@ -1,4 +1,6 @@
 // The stored data, and the rules that every change to it has to keep.
+part evidence
+
 import json { Json }
 import time { Date, TimeOfDay }
 import server/saved_state { Tx }
@@ -19,12 +21,23 @@ pub const admin_rank = 1
 pub type ReadingKey = (Text, Date, TimeOfDay)
 pub type Readings = store.Table<ReadingKey, Moisture>
 
-pub data MeasurementIndexes { probe: store.Index<Text>, last_day: store.Index<Date> }
+pub type Measurements = store.Table<Text, Measurement, store.InMemory, MeasurementIndexes>
+
+// `last_day` is a day number, since a proof knows how an index orders those, but not dates.
+pub data MeasurementIndexes { probe: store.Index<Text>, last_day: store.Index<Int> }
 
 pub MeasurementIndexes is store.Indexes<Text, Measurement> {
   fn add_keys(edit self, _id: Text, measurement: Measurement) {
-    for probe in measurement.finding.probes() { @probe.add(probe) }
-    @last_day.add(measurement.finding.dates().through)
+    // With a loop here, no proof could tell which rows a walk of these indexes reaches.
+    match measurement.finding {
+      :calibration(calibration) => @probe.add(calibration.probe)
+      :comparison(comparison) => {
+        @probe.add(comparison.first.probe)
+        @probe.add(comparison.second.probe)
+      }
+    }
+
+    @last_day.add(measurement.finding.dates().through.day_number())
   }
 }
 
@@ -42,8 +55,7 @@ pub type State {
   pub roles: store.Table<Text, Role> = store.Table(),
   pub probes: store.Table<Text, Probe> = store.Table(),
   pub readings: Readings = store.Table(),
-  pub measurements: store.Table<Text, Measurement, store.InMemory, MeasurementIndexes> =
-    store.Table(),
+  pub measurements: Measurements = store.Table(),
   pub cases: store.Table<Text, Case, store.InMemory, CaseIndexes> = store.Table(),
 }
 
@@ -55,19 +67,6 @@ pub fn signature(tx: Tx) -> Signature { Signature { by: tx.user_id, at: tx.now }
 
 pub fn State.probe_of(self, found: Case) -> Probe {
   @probes.get(found.probe) else panic("a case's probe is never removed")
-}
-
-// The measurements that say something about this span, and haven't been withdrawn.
-pub fn State.evidence(self, span: Span) -> List<Link> {
-  var found = List<Link>()
-  for row in @measurements.all_by(it => it.last_day).from(span.from) {
-    Measurement { finding, withdrawn, .. } = row.value()
-    if withdrawn is none and finding.dates().overlaps(span) {
-      found.push(Link.of(row.key(), finding))
-    }
-  }
-
-  found
 }
 
 // The days in this span on which the probe has a reading, in order.
@@ -162,17 +161,4 @@ fn State.has_needed_acknowledgment(self, saved: Case, user_id: Str) -> Bool {
   :closed(approval, acknowledged) = saved.status else return true
   approval.changed_days.is_empty()
     or (acknowledged?.by == user_id and @probes.get(saved.probe)?.irrigation?.farmer == user_id)
-}
-
-// Checks an approval against the stored rows themselves, with no help from the index or the search.
-fn State.bears_out(self, decided: Case) -> Bool {
-  approval = decided.approval() else return true
-  approval.proposal.is_traced(decided.probe, decided.span)
-    and approval.proposal.chain.all(link => @has_standing(link))
-}
-
-fn State.has_standing(self, link: Link) -> Bool {
-  measurement = @measurements.get(link.measurement) else return false
-  stored = Link.of(link.measurement, measurement.finding)
-  measurement.withdrawn is none and (link == stored or link == stored.reversed())
 }
