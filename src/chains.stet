@@ -18,7 +18,9 @@ pub fn Proposal.is_traced(self, probe: Str, span: Span) -> Bool {
 
 // Follows the chain with the least uncertainty, if there's any chain.
 pub fn propose(evidence: [Link], probe: Str, span: Span) -> Proposal? {
-  claim if result is some(found) { found.is_traced(probe, span) }
+  claim if result is some(found) {
+    found.is_traced(probe, span) and links.is_drawn_from(found.chain, evidence)
+  }
 
   chain = try least_uncertain_chain(evidence.filter(link => link.can_support(span)), probe)
   proposal = Proposal {
@@ -32,6 +34,8 @@ pub fn propose(evidence: [Link], probe: Str, span: Span) -> Proposal? {
 }
 
 fn least_uncertain_chain(usable: [Link], probe: Str) -> List<Link>? {
+  claim if result is some(chain) { links.is_drawn_from(chain, usable) }
+
   Numbering { points, ends } = Numbering.of(usable)
   network = graph.Network.undirected(points.size, ends) else panic("every end has a number")
   costs = usable.map(link => u32(link.uncertainty.units))

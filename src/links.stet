@@ -87,6 +87,11 @@ pub fn leads(path: [Link], start: Str, end: Str) -> Bool {
     and every i in 1..path.size { path[i - 1].to == path[i].from }
 }
 
+// A path may follow each of its links in either direction.
+pub spec fn is_drawn_from(path: [Link], evidence: [Link]) -> Bool {
+  every link in path { evidence.has(link) or evidence.has(link.reversed()) }
+}
+
 pub fn total_difference(path: [Link]) -> Percent { path.sum(link => link.difference) }
 
 pub fn total_uncertainty(path: [Link]) -> Percent { path.sum(link => link.uncertainty) }

@@ -68,12 +68,11 @@ fn reconcile(evidence: [Link]) -> Reconciled {
   :offsets(offsets)
 }
 
-// A loop may follow each of its links in either direction.
 pub spec fn is_loop_of(path: [Link], evidence: [Link]) -> Bool {
   path.size > 0
     and path[path.size - 1].to == path[0].from
     and every i in 1..path.size { path[i - 1].to == path[i].from }
-    and every link in path { evidence.has(link) or evidence.has(link.reversed()) }
+    and links.is_drawn_from(path, evidence)
 }
 
 pub spec fn agrees(path: [Link]) -> Bool {

@@ -14,7 +14,9 @@ pub data Blocked { proposal: Proposal, contradiction: Contradiction }
 
 // `evidence` is every standing measurement whose dates overlap the span.
 pub fn assess(evidence: [Link], probe: Str, span: Span) -> Review {
-  claim if result is :supported(supported) { supported.is_traced(probe, span) }
+  claim if result is :supported(supported) {
+    supported.is_traced(probe, span) and links.is_drawn_from(supported.chain, evidence)
+  }
 
   proposal = chains.propose(evidence, probe, span) else return :no_chain
   match loops.find_contradiction(relied_on(evidence, proposal.chain)) {

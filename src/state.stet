@@ -149,7 +149,9 @@ pub State is saved_state.Stored {
       was?.status is not some(:open) or (now is some(later) and before.bears_out(later))
     })
 
-    tx.guard_rule("an approval has an unbroken chain", approvals_are_traced)
+    kept_approvals_are_traced =
+      tx.keeps_rule("an approval has an unbroken chain", approvals_are_traced)
+    proved require kept_approvals_are_traced
   }
 }
 
