@@ -19,7 +19,9 @@ pub fn find_contradiction(evidence: [Link]) -> Contradiction? {
     }
   }
 
-  claim if result is some(found) { is_loop(found.links) and not agrees(found.links) }
+  claim if result is some(found) {
+    is_loop_of(found.links, evidence) and not agrees(found.links)
+  }
 
   match reconcile(evidence) {
     :offsets(offsets) => {
@@ -51,6 +53,8 @@ fn is_loop(path: [Link]) -> Bool {
 type Reconciled = offsets(Map<Text, Percent>) | cycle(List<Link>)
 
 fn reconcile(evidence: [Link]) -> Reconciled {
+  claim if result is :cycle(path) { links.is_drawn_from(path, evidence) }
+
   both_ways = evidence + evidence.map(link => link.reversed())
   Numbering { points, ends } = Numbering.of(both_ways)
   network = graph.Network.from_edges(points.size, ends) else panic("every end has a number")

@@ -6,6 +6,7 @@ import ./links { Link }
 import ./loops { Contradiction }
 import ./measures { Span }
 import ./meshes
+import ./reliance
 
 pub type Review = supported(Proposal) | contradicted(Blocked) | no_chain
 pub Review is Json { tag = :member("verdict") }
@@ -18,17 +19,22 @@ pub fn assess(evidence: [Link], probe: Str, span: Span) -> Review {
     supported.is_traced(probe, span) and links.is_drawn_from(supported.chain, evidence)
   }
 
+  claim if result is :supported(_) {
+    every path: List<Link> {
+      if reliance.is_relied_loop(path, evidence, probe) { loops.agrees(path) }
+    }
+  }
+
+  // Nobody is sent to look for a mistake that isn't there.
+  claim if result is :contradicted(Blocked { contradiction, .. }) {
+    loops.is_loop_of(contradiction.links, evidence) and not loops.agrees(contradiction.links)
+  }
+
   proposal = chains.propose(evidence, probe, span) else return :no_chain
-  match loops.find_contradiction(relied_on(evidence, proposal.chain)) {
+  match loops.find_contradiction(reliance.relied_on(evidence, probe, proposal.chain)) {
     some(contradiction) => :contradicted(Blocked { proposal, contradiction })
     none => :supported(proposal)
   }
-}
-
-// The links of this chain, and of every other way from the laboratory to the same probe.
-fn relied_on(evidence: [Link], chain: [Link]) -> List<Link> {
-  in_chain = Set.of(chain.map(link => link.measurement))
-  meshes.split(evidence).filter(mesh => mesh.any(link => in_chain.has(link.measurement))).join([])
 }
 
 // One loop from each mesh that has a contradiction. Once that's resolved, the next one shows.
