@@ -12,7 +12,6 @@ import ./case_view { CaseView, Stage }
 import ./chains { Proposal }
 import ./measures { Percent }
 import ./records { Remark }
-import ./review
 import ./state { database, signature, State }
 
 pub fn add_routes(edit router: http.Router<Text>) {
@@ -56,7 +55,7 @@ fn show(caller: SignedIn<Text>, request: Request, id: Str) -> CaseView {
     var view = CaseView.of(id, found)
     if viewer.sees_everything() {
       view.chain = found.approval()?.proposal.chain
-      view.review = review.assess(state.evidence(found.span), found.probe, found.span)
+      view.review = state.review(found.probe, found.span)
     }
 
     view
@@ -99,7 +98,7 @@ fn approve(caller: SignedIn<Text>, request: Request, id: Str, reviewed: Reviewed
 }
 
 fn supported_proposal(state: State, found: Case) -> Proposal {
-  match review.assess(state.evidence(found.span), found.probe, found.span) {
+  match state.review(found.probe, found.span) {
     :supported(proposal) => proposal
     :no_chain =>
       fail error.conflict("no chain leads to a reference in calibration", code: "no_chain")

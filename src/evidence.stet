@@ -51,3 +51,62 @@ fn State.has_standing(self, link: Link) -> Bool {
   stored = Link.of(link.measurement, measurement.finding)
   measurement.withdrawn is none and (link == stored or link == stored.reversed())
 }
+
+// Whether every loop that an approval for this probe would rely on agrees. It's said of every list
+// of stored measurements, so that it doesn't depend on the code that finds them.
+spec fn relied_loops_agree(measurements: Measurements, probe: Str, span: Span) -> Bool {
+  every evidence: List<Link> {
+    every path: List<Link> {
+      if evidence.all(link => is_evidence(measurements, span, link))
+          and reliance.is_relied_loop(path, evidence, probe) {
+        loops.agrees(path)
+      }
+    }
+  }
+}
+
+pub fn State.review(self, probe: Str, span: Span) -> Review {
+  claim if result is :supported(proposal) {
+    proposal.is_traced(probe, span) and every link in proposal.chain { @has_standing(link) }
+  }
+
+  claim if result is :supported(_) { relied_loops_agree(@measurements, probe, span) }
+
+  whole = @evidence(span)
+  prove every evidence: List<Link> {
+    if evidence.all(link => is_evidence(@measurements, span, link)) {
+      every path: List<Link> {
+        if reliance.is_relied_loop(path, evidence, probe) {
+          reliance.is_relied_loop(path, whole, probe)
+        }
+      }
+    }
+  } by {
+    reliance.more_evidence_hides_no_loop(evidence, whole, probe)
+  }
+
+  review.assess(whole, probe, span)
+}
+
+// No test can break a rule that's only proved, so this shows that it does refuse something: a probe
+// with two certificates that disagree.
+pub proof fn clashing_certificates_block_approval(
+  measurements: Measurements,
+  span: Span,
+  first: Link,
+  second: Link,
+) {
+  require is_evidence(measurements, span, first), is_evidence(measurements, span, second)
+  require first.from == links.laboratory, second.from == links.laboratory
+  require first.to == second.to, first.to != links.laboratory
+  require first.difference - second.difference > first.uncertainty + second.uncertainty
+  claim not relied_loops_agree(measurements, first.to, span)
+
+  both: List<Link> = [first, second]
+  chain: List<Link> = [first]
+  path: List<Link> = [first, second.reversed()]
+  prove reliance.is_simple_path(chain, links.laboratory, first.to)
+    and links.is_drawn_from(chain, both)
+  prove reliance.is_on_a_chain(first, both, first.to)
+  prove reliance.is_relied_loop(path, both, first.to) and not loops.agrees(path)
+}

@@ -45,6 +45,23 @@ test "of two cases that are approved at once, just one changes the day's advice"
   })
 }
 
+test "an approval that races a contradiction stands only if it was saved first" {
+  with_cooperative(coop => {
+    (north, reference) = coop.traced_probe("north")
+    path = coop.open_case(north)
+    replies = simulate(only: [], () => tasks.map_index(2, i => {
+      if i == 0 { return coop.approve(path, "-2") }
+      expect coop.compare((north, "30"), (reference, "22")).status() == 201
+      coop.tom.get(path)
+    }))
+
+    // Tom saw the case after his comparison was saved, and from then on it couldn't be approved.
+    seen = replies[1].text_at("status")
+    expect replies[0].status() == if seen == "open" { 409 } else { 200 }
+    expect coop.ada.get(path).text_at("status") == seen
+  })
+}
+
 test "of two values sent at once for the same reading, the accepted one is kept" {
   with_cooperative(coop => {
     (north, values) = (coop.field_probe("north"), ["20.00", "21.00"])

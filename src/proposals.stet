@@ -17,7 +17,7 @@ fn show_proposal(caller: SignedIn<Text>, request: Request, id: Str, dates: Dates
   span = dates.span()
   database.read(request, state => {
     _ = access.probe(state, access.permit(state, caller.id, :see_everything), id)
-    review.assess(state.evidence(span), id, span)
+    state.review(id, span)
   })
 }
 

@@ -89,6 +89,21 @@ fn find_anchors(evidence: [Link], chain: [Link]) -> Anchors {
   Anchors { by_point }
 }
 
+pub proof fn more_evidence_hides_no_loop(fewer: [Link], more: [Link], probe: Str) {
+  require every link in fewer { more.has(link) }
+  claim every path: List<Link> {
+    if is_relied_loop(path, fewer, probe) { is_relied_loop(path, more, probe) }
+  }
+
+  prove every path: List<Link> {
+    if links.is_drawn_from(path, fewer) { links.is_drawn_from(path, more) }
+  }
+
+  prove every link: Link {
+    if is_on_a_chain(link, fewer, probe) { is_on_a_chain(link, more, probe) }
+  }
+}
+
 proof fn relied_loop_is_kept(anchors: Anchors, evidence: [Link], probe: Str, path: [Link]) {
   require anchors.account_for(evidence, probe), is_relied_loop(path, evidence, probe)
   claim every link in path { anchors.keep(link) }

@@ -8,8 +8,11 @@ import server/store
 import ./advice { Day }
 import ./case { Case }
 import ./links { Link }
+import ./loops
 import ./measures { Moisture, Percent, Span }
 import ./records { Measurement, Probe, Signature }
+import ./reliance
+import ./review { Review }
 
 pub type Role = technician | agronomist | farmer
 pub Role is Json
@@ -152,7 +155,22 @@ pub State is saved_state.Stored {
     kept_approvals_are_traced =
       tx.keeps_rule("an approval has an unbroken chain", approvals_are_traced)
     proved require kept_approvals_are_traced
+
+    // This is only proved, since testing it here would mean searching for loops a second time.
+    if not tx.skips_proof {
+      proved require every id: Text {
+        if newly_approved(before, after, id) is some(approved) {
+          relied_loops_agree(after.measurements, approved.probe, approved.span)
+        }
+      }
+    }
   }
+}
+
+spec fn newly_approved(before: State, after: State, id: Str) -> Case? {
+  saved = try after.cases.row(id)
+  was_approved = before.cases.row(id) is some(earlier) and earlier.approval() is not none
+  if saved.approval() is none or was_approved { none } else { saved }
 }
 
 fn is_withdrawal(earlier: Measurement, later: Measurement) -> Bool {
