@@ -18,16 +18,7 @@ pub data ChangedDay { date: Date, was: Advice, now: Advice }
 pub ChangedDay is Json
 
 pub fn changed_days(days: [Day], offset: Percent, threshold: Moisture) -> List<ChangedDay> {
-  // No day whose advice changes is kept from the farmer, and no other day is listed.
-  claim every day in days {
-    if crosses(day, offset, threshold) {
-      any listed in result { listed.date == day.date }
-    }
-  }
-
-  claim every listed in result {
-    any day in days { day.date == listed.date and crosses(day, offset, threshold) }
-  }
+  claim are_changes(result, days, offset, threshold)
 
   compared = days.map(day => ChangedDay {
     date: day.date,
@@ -36,6 +27,42 @@ pub fn changed_days(days: [Day], offset: Percent, threshold: Moisture) -> List<C
   })
 
   compared.filter(day => day.was != day.now)
+}
+
+// Every day whose advice changes is listed, and no other day is. Days that are in order stay so.
+pub spec fn are_changes(
+  listed: [ChangedDay],
+  days: [Day],
+  offset: Percent,
+  threshold: Moisture,
+) -> Bool {
+  every day in days {
+    if crosses(day, offset, threshold) {
+      any change in listed { change.date == day.date }
+    }
+  }
+    and every change in listed {
+      any day in days {
+        crosses(day, offset, threshold) and describes(change, day, offset, threshold)
+      }
+    }
+    and if are_in_order(days) {
+      every j in 0..listed.size {
+        every i in 0..j { listed[i].date < listed[j].date }
+      }
+    }
+}
+
+pub spec fn are_in_order(days: [Day]) -> Bool {
+  every j in 0..days.size {
+    every i in 0..j { days[i].date < days[j].date }
+  }
+}
+
+spec fn describes(change: ChangedDay, day: Day, offset: Percent, threshold: Moisture) -> Bool {
+  change.date == day.date
+    and (change.was is :irrigate) == (day.driest + day.offset < threshold)
+    and (change.now is :irrigate) == (day.driest + offset < threshold)
 }
 
 spec fn crosses(day: Day, offset: Percent, threshold: Moisture) -> Bool {
