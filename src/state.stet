@@ -1,12 +1,12 @@
 // The stored data, and the rules that every change to it has to keep.
-part evidence
+part days, evidence
 
 import json { Json }
 import time { Date, TimeOfDay }
 import server/saved_state { Tx }
 import server/store
 import ./advice { Day }
-import ./case { Case }
+import ./case { Approval, Case }
 import ./links { Link }
 import ./loops
 import ./measures { Moisture, Percent, Span }
@@ -44,6 +44,8 @@ pub MeasurementIndexes is store.Indexes<Text, Measurement> {
   }
 }
 
+pub type Cases = store.Table<Text, Case, store.InMemory, CaseIndexes>
+
 // Each probe's approved cases, in the order that they were approved.
 pub data CaseIndexes { approved: store.Index<(Text, Text)> }
 
@@ -59,7 +61,7 @@ pub type State {
   pub probes: store.Table<Text, Probe> = store.Table(),
   pub readings: Readings = store.Table(),
   pub measurements: Measurements = store.Table(),
-  pub cases: store.Table<Text, Case, store.InMemory, CaseIndexes> = store.Table(),
+  pub cases: Cases = store.Table(),
 }
 
 pub State is store.Tables
@@ -70,31 +72,6 @@ pub fn signature(tx: Tx) -> Signature { Signature { by: tx.user_id, at: tx.now }
 
 pub fn State.probe_of(self, found: Case) -> Probe {
   @probes.get(found.probe) else panic("a case's probe is never removed")
-}
-
-// The days in this span on which the probe has a reading, in order.
-pub fn State.days(self, probe: Str, span: Span) -> List<Day> {
-  var driest = Map<Date, Moisture>()
-  for row in @readings.all().from((probe, span.from)).through((probe, span.through)) {
-    edit lowest = driest.get_or_insert(row.key().1, row.value())
-    lowest = min(lowest, row.value())
-  }
-
-  corrections = @corrections(probe)
-  driest.map((date, value) => {
-    latest = corrections.last_where(each => each.span.from <= date <= each.span.through)
-    Day { date, driest: value, offset: latest?.offset else 0 }
-  })
-}
-
-data Correction { span: Span, offset: Percent }
-
-fn State.corrections(self, probe: Str) -> List<Correction> {
-  @cases.all_by(it => it.approved).under(probe).map(row => {
-    approved = row.value()
-    approval = approved.approval() else panic("only approved cases are in this index")
-    Correction { span: approved.span, offset: approval.proposal.offset }
-  })
 }
 
 pub State is saved_state.Stored {

@@ -1,0 +1,185 @@
+// Each day's driest reading and current offset, which are what its advice comes from.
+part of state
+
+// The days in this span on which the probe has a reading, in order.
+pub fn State.days(self, probe: Str, span: Span) -> List<Day> {
+  claim are_days(result, @readings, @cases, probe, span)
+
+  corrections = @corrections(probe)
+  @driest(probe, span).map((date, value) => {
+    Day { date, driest: value, offset: offset_on(corrections, date) }
+  })
+}
+
+fn State.driest(self, probe: Str, span: Span) -> Map<Date, Moisture> {
+  claim every key: ReadingKey {
+    if has_reading(@readings, probe, span, key) { result.has(key.1) }
+  }
+
+  claim every date, value in result { span.has(date) and is_driest(value, @readings, probe, date) }
+  claim every j in 0..result.size {
+    every i in 0..j { result.entry_list()[i].key < result.entry_list()[j].key }
+  }
+
+  rows = @readings.all()
+    .under(probe)
+    .from(whole_day(probe, span.from))
+    .through(whole_day(probe, span.through))
+  prove every key: ReadingKey {
+    rows.plan.rows.get(key)
+      == if key.0 == probe and span.has(key.1) { @readings.row(key) } else { none }
+  } by {
+    keys_sort_by_date(key, span.from)
+    keys_sort_by_date(key, span.through)
+  }
+
+  var driest = Map<Date, Moisture>()
+  for row in rows {
+    invariant every key: ReadingKey {
+      if key.0 == probe and span.has(key.1) and @readings.row(key) is some(value) {
+        _rest.rows_left().has(key) or (driest.get(key.1) is some(lowest) and lowest <= value)
+      }
+    }
+
+    invariant every date, lowest in driest {
+      span.has(date) and any key: ReadingKey {
+        key.0 == probe and key.1 == date and @readings.row(key) == lowest
+      }
+    }
+
+    invariant every key: ReadingKey {
+      if _rest.rows_left().has(key) {
+        every date, _ in driest { date <= key.1 }
+      }
+    }
+
+    invariant every j in 0..driest.size {
+      every i in 0..j { driest.entry_list()[i].key < driest.entry_list()[j].key }
+    }
+
+    edit lowest = driest.get_or_insert(row.key().1, row.value())
+    lowest = min(lowest, row.value())
+  }
+
+  driest
+}
+
+// What the keys of one day's readings begin with.
+fn whole_day(probe: Str, date: Date) -> store.Prefix<ReadingKey> { (probe, date) }
+
+// The probe's approved cases, oldest first.
+fn State.corrections(self, probe: Str) -> List<Case> {
+  claim every date: Date {
+    is_current_offset(offset_on(result, date), @cases, probe, date)
+  } by {
+    last_one_is_latest(result, @cases, probe, date)
+  }
+
+  rows = @cases.all_by(it => it.approved).under(probe).values()
+  prove every id: Text {
+    if @cases.row(id) is some(row) and row.probe == probe and row.approval() is not none {
+      rows.has(row)
+    }
+  }
+
+  prove every row in rows {
+    any id: Text { @cases.row(id) == row }
+  }
+
+  prove every row in rows { row.probe == probe and row.approval() is not none }
+  prove every j in 0..rows.size {
+    every i in 0..j {
+      if rows[i].approval() is some(earlier) and rows[j].approval() is some(later) {
+        earlier.sequence <= later.sequence
+      }
+    }
+  }
+
+  rows
+}
+
+fn offset_on(corrections: [Case], date: Date) -> Percent {
+  latest = corrections.last_where(each => each.span.from <= date <= each.span.through) else return 0
+  latest.approval()?.proposal.offset else panic("only approved cases are in the index")
+}
+
+spec fn are_days(days: [Day], readings: Readings, cases: Cases, probe: Str, span: Span) -> Bool {
+  advice.are_in_order(days)
+    and every key: ReadingKey {
+      if has_reading(readings, probe, span, key) {
+        any day in days { day.date == key.1 }
+      }
+    }
+    and every day in days {
+      span.has(day.date)
+        and is_driest(day.driest, readings, probe, day.date)
+        and is_current_offset(day.offset, cases, probe, day.date)
+    }
+}
+
+spec fn has_reading(readings: Readings, probe: Str, span: Span, key: ReadingKey) -> Bool {
+  key.0 == probe and span.has(key.1) and readings.row(key) is not none
+}
+
+spec fn is_driest(value: Moisture, readings: Readings, probe: Str, date: Date) -> Bool {
+  any key: ReadingKey {
+    key.0 == probe and key.1 == date and readings.row(key) == value
+  }
+    and every key: ReadingKey {
+      if key.0 == probe and key.1 == date and readings.row(key) is some(other) { value <= other }
+    }
+}
+
+// A day has the offset of the latest approval that covers it, or 0 if none does.
+spec fn is_current_offset(offset: Percent, cases: Cases, probe: Str, date: Date) -> Bool {
+  (offset == 0 and every id: Text { covering(cases, id, probe, date) is none }) or any id: Text {
+    covering(cases, id, probe, date) is some(latest)
+      and latest.proposal.offset == offset
+      and every other_id: Text {
+        if covering(cases, other_id, probe, date) is some(other) {
+          other.sequence <= latest.sequence
+        }
+      }
+  }
+}
+
+// This case's approval, if it corrects that probe on that day.
+spec fn covering(cases: Cases, id: Str, probe: Str, date: Date) -> Approval? {
+  row = try cases.row(id)
+  if row.probe != probe or not row.span.has(date) { return none }
+  match row.status {
+    :open | :rejected(_) => none
+    :awaiting_farmer(approval) | :closed(approval, _) => approval
+  }
+}
+
+proof fn last_one_is_latest(rows: [Case], cases: Cases, probe: Str, date: Date) {
+  require every id: Text {
+    if cases.row(id) is some(row) and row.probe == probe and row.approval() is not none {
+      rows.has(row)
+    }
+  }
+
+  require every row in rows {
+    row.probe == probe and row.approval() is not none and any id: Text { cases.row(id) == row }
+  }
+
+  require every j in 0..rows.size {
+    every i in 0..j {
+      if rows[i].approval() is some(earlier) and rows[j].approval() is some(later) {
+        earlier.sequence <= later.sequence
+      }
+    }
+  }
+
+  claim is_current_offset(offset_on(rows, date), cases, probe, date)
+}
+
+// The store sorts a date by its day number.
+proof fn keys_sort_by_date(key: ReadingKey, date: Date) {
+  claim whole_day(key.0, date).covers(key) == (key.1 == date)
+  claim whole_day(key.0, date).follows(key) == (key.1 < date)
+
+  time.epoch_day_is_monotonic(key.1, date)
+  time.epoch_day_is_monotonic(date, key.1)
+}
