@@ -5,7 +5,6 @@ import time { Date }
 import server/http { Created, Reply, Request, Response, SignedIn }
 import server/verbs { Verbs }
 import ./access
-import ./advice { ChangedDay }
 import ./api { Dates, Page, Paging, Reason }
 import ./case { Approval, Case }
 import ./case_view { CaseView, Stage }
@@ -90,7 +89,7 @@ fn approve(caller: SignedIn<Text>, request: Request, id: Str, reviewed: Reviewed
       fail error.conflict("the evidence gives a different offset", code: "different_offset")
     }
 
-    changed_days = days_changed_by(state, found, proposal.offset)
+    changed_days = state.days_changed_by(found, proposal.offset)
     found.approve(Approval { proposal, changed_days, signed: signature(tx), sequence: tx.new_id() })
     state.cases.put(id, found)
     http.json_of(200, CaseView.of(id, found))
@@ -105,11 +104,6 @@ fn supported_proposal(state: State, found: Case) -> Proposal {
     :contradicted(_) =>
       fail error.conflict("it relies on a loop that disagrees", code: "contradicted")
   }
-}
-
-fn days_changed_by(state: State, found: Case, offset: Percent) -> List<ChangedDay> {
-  irrigation = state.probe_of(found).irrigation else return []
-  advice.changed_days(state.days(found.probe, found.span), offset, irrigation.threshold)
 }
 
 fn reject(caller: SignedIn<Text>, request: Request, id: Str, given: Reason) -> Response {

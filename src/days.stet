@@ -11,6 +11,14 @@ pub fn State.days(self, probe: Str, span: Span) -> List<Day> {
   })
 }
 
+// The days whose advice would change if this case were approved with this offset.
+pub fn State.days_changed_by(self, found: Case, offset: Percent) -> List<ChangedDay> {
+  claim are_changed_days(result, @probes, @readings, @cases, found.probe, found.span, offset)
+
+  irrigation = @probe_of(found).irrigation else return []
+  advice.changed_days(@days(found.probe, found.span), offset, irrigation.threshold)
+}
+
 fn State.driest(self, probe: Str, span: Span) -> Map<Date, Moisture> {
   claim every key: ReadingKey {
     if has_reading(@readings, probe, span, key) { result.has(key.1) }
@@ -103,6 +111,22 @@ fn offset_on(corrections: [Case], date: Date) -> Percent {
   latest.approval()?.proposal.offset else panic("only approved cases are in the index")
 }
 
+spec fn are_changed_days(
+  listed: [ChangedDay],
+  probes: store.Table<Text, Probe>,
+  readings: Readings,
+  cases: Cases,
+  probe: Str,
+  span: Span,
+  offset: Percent,
+) -> Bool {
+  irrigation = probes.row(probe)?.irrigation else return listed.size == 0
+  any days: List<Day> {
+    are_days(days, readings, cases, probe, span)
+      and advice.are_changes(listed, days, offset, irrigation.threshold)
+  }
+}
+
 spec fn are_days(days: [Day], readings: Readings, cases: Cases, probe: Str, span: Span) -> Bool {
   advice.are_in_order(days)
     and every key: ReadingKey {
@@ -151,6 +175,24 @@ spec fn covering(cases: Cases, id: Str, probe: Str, date: Date) -> Approval? {
     :open | :rejected(_) => none
     :awaiting_farmer(approval) | :closed(approval, _) => approval
   }
+}
+
+// If a day that was never corrected goes from "hold" to "irrigate", its farmer is told just that.
+pub proof fn missed_watering_is_listed(
+  state: State,
+  listed: [ChangedDay],
+  span: Span,
+  offset: Percent,
+  key: ReadingKey,
+  threshold: Moisture,
+) {
+  require are_changed_days(listed, state.probes, state.readings, state.cases, key.0, span, offset)
+  require state.probes.row(key.0)?.irrigation?.threshold == threshold, span.has(key.1)
+  require every id: Text { covering(state.cases, id, key.0, key.1) is none }
+  require state.readings.row(key) is some(value)
+    and is_driest(value, state.readings, key.0, key.1)
+    and value + offset < threshold <= value
+  claim listed.has(ChangedDay { date: key.1, was: :hold, now: :irrigate })
 }
 
 proof fn last_one_is_latest(rows: [Case], cases: Cases, probe: Str, date: Date) {

@@ -5,7 +5,7 @@ import json { Json }
 import time { Date, TimeOfDay }
 import server/saved_state { Tx }
 import server/store
-import ./advice { Day }
+import ./advice { ChangedDay, Day }
 import ./case { Approval, Case }
 import ./links { Link }
 import ./loops
@@ -133,15 +133,43 @@ pub State is saved_state.Stored {
       tx.keeps_rule("an approval has an unbroken chain", approvals_are_traced)
     proved require kept_approvals_are_traced
 
-    // This is only proved, since testing it here would mean searching for loops a second time.
+    // Otherwise an earlier offset would go on applying, and the days listed wouldn't be the ones
+    // that changed. It also refuses two approvals for one probe in one change.
+    approvals_are_latest = cases.all_changes(before.cases, (_, was, now) => {
+      was?.status is not some(:open) or (now is some(later) and after.has_no_later_approval(later))
+    })
+
+    tx.guard_rule("a new approval is its probe's latest", approvals_are_latest)
+
+    // These two are only proved, since testing them here would double the work of an approval.
     if not tx.skips_proof {
       proved require every id: Text {
         if newly_approved(before, after, id) is some(approved) {
           relied_loops_agree(after.measurements, approved.probe, approved.span)
         }
       }
+
+      proved require every id: Text {
+        if newly_approved(before, after, id) is some(approved)
+            and approved.approval() is some(approval) {
+          are_changed_days(
+            approval.changed_days, after.probes, after.readings, before.cases, approved.probe,
+            approved.span, approval.proposal.offset,
+          )
+        }
+      }
     }
   }
+}
+
+fn State.has_no_later_approval(self, decided: Case) -> Bool {
+  approval = decided.approval() else return true
+  @cases
+      .all_by(it => it.approved)
+      .under(decided.probe)
+      .from((decided.probe, approval.sequence))
+      .count()
+    == 1
 }
 
 spec fn newly_approved(before: State, after: State, id: Str) -> Case? {

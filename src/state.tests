@@ -153,3 +153,20 @@ test "an approval's chain is made of stored measurements that still stand" {
   before.measurements.put("m", certified(1, withdrawn_by: "ada"))
   expect rule_against(before, "ada", :awaiting_farmer(sound)) == rule
 }
+
+test "a new approval sorts after its probe's earlier ones" {
+  var before = with_case(:open)
+  earlier = Approval { ..sound, sequence: "5" }
+  before.cases.put("earlier", Case {
+    probe: "north",
+    span: year,
+    opened: signed("tom"),
+    status: :awaiting_farmer(earlier),
+  })
+
+  expect rule_against(before, "ada", :awaiting_farmer(Approval { ..sound, sequence: "6" })) is none
+  expect rule_against(before, "ada", :awaiting_farmer(Approval {
+    ..sound,
+    sequence: each("4", "5"),
+  })) == "a new approval is its probe's latest"
+}
