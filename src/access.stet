@@ -48,3 +48,10 @@ pub fn find_case(state: State, viewer: Viewer, id: Str) -> Case {
   if not viewer.can_see(state.probe_of(found)) { fail error.not_found() }
   found
 }
+
+// Whether this user mustn't learn anything of the probe, even that it exists. This doesn't call
+// `may` or `can_see`, so that a slip in those can't change it.
+pub spec fn is_hidden(state: State, user_id: Str, probe_id: Str) -> Bool {
+  state.roles.row(user_id) is not some(:technician | :agronomist)
+    and state.probes.row(probe_id)?.irrigation?.farmer != user_id
+}

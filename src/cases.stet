@@ -38,27 +38,42 @@ fn list(
   filter: Filter,
   paging: Paging,
 ) -> Page<CaseView> {
-  database.read(request, state => {
-    viewer = access.permit(state, caller.id, :see_own_probes)
-    api.page(state.cases.all().page(paging.cursor, paging.limit, (id, found) => {
-      is_listed = filter.matches(found) and viewer.can_see(state.probe_of(found))
-      if is_listed { some(CaseView.of(id, found)) } else { none }
-    }))
-  })
+  database.read(request, state => cases_for(state, caller.id, filter, paging))
+}
+
+fn cases_for(state: State, user_id: Str, filter: Filter, paging: Paging) -> Page<CaseView> {
+  claim if succeeds {
+    every item in result.items {
+      not access.is_hidden(state, user_id, item.probe)
+        and item.chain is none
+        and item.review is none
+    }
+  }
+
+  viewer = access.permit(state, user_id, :see_own_probes)
+  api.page(state.cases.all().page(paging.cursor, paging.limit, (id, found) => {
+    if filter.matches(found) { view_if_visible(state, viewer, id, found) } else { none }
+  }))
+}
+
+fn view_if_visible(state: State, viewer: access.Viewer, id: Str, found: Case) -> CaseView? {
+  if viewer.can_see(state.probe_of(found)) { some(CaseView.of(id, found)) } else { none }
 }
 
 fn show(caller: SignedIn<Text>, request: Request, id: Str) -> CaseView {
-  database.read(request, state => {
-    viewer = access.permit(state, caller.id, :see_own_probes)
-    found = access.find_case(state, viewer, id)
-    var view = CaseView.of(id, found)
-    if viewer.sees_everything() {
-      view.chain = found.approval()?.proposal.chain
-      view.review = state.review(found.probe, found.span)
-    }
+  database.read(request, state => case_for(state, caller.id, id))
+}
 
-    view
-  })
+pub fn case_for(state: State, user_id: Str, id: Str) -> CaseView {
+  viewer = access.permit(state, user_id, :see_own_probes)
+  found = access.find_case(state, viewer, id)
+  var view = CaseView.of(id, found)
+  if viewer.sees_everything() {
+    view.chain = found.approval()?.proposal.chain
+    view.review = state.review(found.probe, found.span)
+  }
+
+  view
 }
 
 data NewCase is Json { probe: Text, span: Dates }

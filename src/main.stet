@@ -12,6 +12,7 @@ import server/saved_state
 import ./accounts
 import ./cases
 import ./measurements
+import ./privacy
 import ./probes
 import ./proposals
 import ./readings

@@ -6,7 +6,7 @@ import server/verbs { Verbs }
 import ./access
 import ./api { Identified, Page, Paging, identified }
 import ./records { Irrigation, Label, Probe }
-import ./state { database }
+import ./state { database, State }
 
 pub fn add_routes(edit router: http.Router<Text>) {
   router.write("POST /probes", register)
@@ -32,17 +32,25 @@ fn register(caller: SignedIn<Text>, request: Request, new: NewProbe) -> Response
 }
 
 fn list(caller: SignedIn<Text>, request: Request, paging: Paging) -> Page<Identified<Probe>> {
-  database.read(request, state => {
-    viewer = access.permit(state, caller.id, :see_own_probes)
-    api.page(state.probes.all().page(paging.cursor, paging.limit, (id, probe) => {
-      if viewer.can_see(probe) { some(identified(id, probe)) } else { none }
-    }))
-  })
+  database.read(request, state => probes_for(state, caller.id, paging))
+}
+
+fn probes_for(state: State, user_id: Str, paging: Paging) -> Page<Identified<Probe>> {
+  claim if succeeds {
+    every item in result.items { not access.is_hidden(state, user_id, item.id) }
+  }
+
+  viewer = access.permit(state, user_id, :see_own_probes)
+  api.page(state.probes.all().page(paging.cursor, paging.limit, (id, probe) => {
+    if viewer.can_see(probe) { some(identified(id, probe)) } else { none }
+  }))
 }
 
 fn show(caller: SignedIn<Text>, request: Request, id: Str) -> Identified<Probe> {
-  database.read(request, state => {
-    viewer = access.permit(state, caller.id, :see_own_probes)
-    identified(id, access.probe(state, viewer, id))
-  })
+  database.read(request, state => probe_for(state, caller.id, id))
+}
+
+pub fn probe_for(state: State, user_id: Str, id: Str) -> Identified<Probe> {
+  viewer = access.permit(state, user_id, :see_own_probes)
+  identified(id, access.probe(state, viewer, id))
 }

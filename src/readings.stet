@@ -7,8 +7,8 @@ import server/verbs { Verbs }
 import ./access
 import ./advice { Advice }
 import ./api { Dates, Page, Paging }
-import ./measures { Moisture, Percent }
-import ./state { database, ReadingKey, Readings }
+import ./measures { Moisture, Percent, Span }
+import ./state { database, ReadingKey, Readings, State }
 
 pub fn add_routes(edit router: http.Router<Text>) {
   router.write("POST /probes/:id/readings", record)
@@ -16,7 +16,9 @@ pub fn add_routes(edit router: http.Router<Text>) {
   router.read("GET /probes/:id/advice", list_advice)
 }
 
-data Reading is Json { date: Date, time: TimeOfDay, value: Moisture }
+pub data Reading { date: Date, time: TimeOfDay, value: Moisture }
+pub Reading is Json
+
 data Batch is Json { readings: List<Reading> }
 data Recorded is Json { added: Int }
 
@@ -62,16 +64,24 @@ fn list(
   paging: Paging,
 ) -> Page<Reading> {
   span = dates.span()
-  database.read(request, state => {
-    _ = access.probe(state, access.permit(state, caller.id, :see_own_probes), id)
-    rows = state.readings.all().from((id, span.from)).through((id, span.through))
-    api.page(rows.page(paging.cursor, paging.limit, (key, value) => {
-      Reading { date: key.1, time: key.2, value }
-    }))
-  })
+  database.read(request, state => readings_for(state, caller.id, id, span, paging))
 }
 
-data AdvisedDay {
+pub fn readings_for(
+  state: State,
+  user_id: Str,
+  id: Str,
+  span: Span,
+  paging: Paging,
+) -> Page<Reading> {
+  _ = access.probe(state, access.permit(state, user_id, :see_own_probes), id)
+  rows = state.readings.all().from((id, span.from)).through((id, span.through))
+  api.page(rows.page(paging.cursor, paging.limit, (key, value) => {
+    Reading { date: key.1, time: key.2, value }
+  }))
+}
+
+pub data AdvisedDay {
   date: Date,
   driest: Moisture,
   offset: Percent,
@@ -79,20 +89,23 @@ data AdvisedDay {
   advice: Advice?,
 }
 
-data AdvisedDays is Json { items: List<AdvisedDay> }
+pub data AdvisedDays { items: List<AdvisedDay> }
+pub AdvisedDays is Json
 
 fn list_advice(caller: SignedIn<Text>, request: Request, id: Str, dates: Dates) -> AdvisedDays {
   span = dates.span()
-  database.read(request, state => {
-    probe = access.probe(state, access.permit(state, caller.id, :see_own_probes), id)
-    items = state.days(id, span).map(day => AdvisedDay {
-      date: day.date,
-      driest: day.driest,
-      offset: day.offset,
-      corrected: day.driest + day.offset,
-      advice: probe.irrigation.map(field => advice.advise(day.driest, day.offset, field.threshold)),
-    })
+  database.read(request, state => advice_for(state, caller.id, id, span))
+}
 
-    AdvisedDays { items }
+pub fn advice_for(state: State, user_id: Str, id: Str, span: Span) -> AdvisedDays {
+  probe = access.probe(state, access.permit(state, user_id, :see_own_probes), id)
+  items = state.days(id, span).map(day => AdvisedDay {
+    date: day.date,
+    driest: day.driest,
+    offset: day.offset,
+    corrected: day.driest + day.offset,
+    advice: probe.irrigation.map(field => advice.advise(day.driest, day.offset, field.threshold)),
   })
+
+  AdvisedDays { items }
 }
