@@ -21,6 +21,9 @@ pub type Status =
 pub data Case { probe: Text, span: Span, opened: Signature, status: Status = :open }
 
 pub fn Case.approval(self) -> read Approval? {
+  // The rules on stored data use this to tell which cases they apply to.
+  claim (result is none) == (@status is :open | :rejected(_))
+
   match @status {
     :open | :rejected(_) => none
     :awaiting_farmer(approval) | :closed(approval, _) => approval

@@ -47,6 +47,13 @@ fn least_uncertain_chain(usable: [Link], probe: Str) -> List<Link>? {
   })
 }
 
+// `propose` and `is_traced` add up with the same helpers, so this says what those have to give.
+pub proof fn totals_are_plain_sums(proposal: Proposal, probe: Str, span: Span) {
+  require proposal.is_traced(probe, span)
+  claim proposal.offset.units == proposal.chain.sum(link => link.difference.units)
+  claim proposal.uncertainty.units == proposal.chain.sum(link => link.uncertainty.units)
+}
+
 // If every measurement in a chain is as good as it says, the probe's true offset is within the
 // proposal's uncertainty.
 pub proof fn uncertainty_is_never_understated(

@@ -170,3 +170,28 @@ test "a new approval sorts after its probe's earlier ones" {
     sequence: each("4", "5"),
   })) == "a new approval is its probe's latest"
 }
+
+test "a case can't start out approved, or change its probe, its span or its offset later" {
+  rule = "a case only moves forward"
+  var waiting = with_case(:awaiting_farmer(sound))
+  closed = Case {
+    probe: "north",
+    span: year,
+    opened: signed("tom"),
+    status: :closed(sound, signed("fay")),
+  }
+
+  doubled = Approval { ..sound, proposal: Proposal { ..sound.proposal, offset: 2 } }
+  waiting.probes.put("south", waiting.probe_of(closed))
+  for bad in [
+    Case { ..closed, probe: "south" },
+    Case { ..closed, span: Span { from: year.from, through: year.from } },
+    Case { ..closed, opened: signed("ada") },
+    Case { ..closed, status: :closed(doubled, signed("fay")) },
+  ] {
+    expect broken_rule(waiting, "fay", state => state.cases.put("c", bad)) == rule
+  }
+
+  expect broken_rule(waiting, "fay", state => state.cases.put("new", closed)) == rule
+  expect rule_against(with_case(closed.status), "fay", :closed(doubled, signed("fay"))) == rule
+}
