@@ -1,5 +1,5 @@
-import server/scenarios
-import ./cooperative { acknowledgment, appoint, february, with_cooperative }
+import server/scenarios { kill, start }
+import ./cooperative { Cooperative, acknowledgment, appoint, body, february, with_cooperative }
 
 with scenarios
 
@@ -131,5 +131,71 @@ test "the later approval wins, and lists what it changes from the earlier one" {
     expect coop.approve(approved_last, "-1").json_at("approval.changed_days")
       == `[{"date":"2027-02-03","was":"irrigate","now":"hold"}]`
     expect coop.ada.get("/probes/{north}/advice?{february}").json_at("items.2.corrected") == "20.99"
+  })
+}
+
+// The ranges are small, so that spans often overlap, and values often land on Fay's threshold.
+type DayOfMonth = Int where 1 <= it <= 4
+type Value = Int where 18 <= it <= 22
+type Offset = Int where -2 <= it <= 2
+type Values = List<(DayOfMonth, Value)> where it.size <= 4
+data Round { readings: Values, ends: [DayOfMonth; 2], offset: Offset, restarts: Bool }
+type Rounds = List<Round> where it.size <= 5
+
+data ModelDay { date: Text, values: List<Int> = [], offset: Int = 0 }
+
+fn ModelDay.advice(self) -> Text? {
+  if @values.is_empty() { return none }
+  if @values.any(value => value + @offset < 20) { "irrigate" } else { "hold" }
+}
+
+// Approves a case on a certificate of its own, and withdraws that to make way for the next one.
+fn correct(coop: Cooperative, probe: Str, from: Str, through: Str, offset: Offset) -> Text {
+  certificate = coop.calibrate(probe, "{offset}").text_at("id")
+  path = coop.open_case(probe, from, through)
+  expect coop.approve(path, "{offset}").status() == 200
+  expect coop.withdraw(certificate).status() == 200
+  path
+}
+
+test "the advice and the days that Fay is shown agree with a plain calendar" (rounds: Rounds) {
+  with_cooperative(coop => {
+    (north, fay) = (coop.field_probe("north"), coop.fay.client)
+    var model = List.filled_by(4, at => ModelDay { date: "2027-02-0{at + 1}" })
+    for round in rounds {
+      for (number, value) in round.readings {
+        edit day = model[number - 1]
+        at = "06:{day.values.size.zero_pad(2)}:00"
+        expect coop.send_readings(north, [(day.date, at, "{value}")]).status() == 200
+        day.values.push(value)
+      }
+
+      (first, last) = (min(round.ends[0], round.ends[1]) - 1, max(round.ends[0], round.ends[1]) - 1)
+      path = correct(coop, north, model[first].date, model[last].date, round.offset)
+      if round.restarts {
+        kill()
+        start([])
+      }
+
+      var changes = List<Text>()
+      for edit day in model[first..=last] {
+        before = day.advice()
+        day.offset = round.offset
+        if (before, day.advice()) is (some(was), some(now)) and was != now {
+          changes.push(body("'date':'{day.date}','was':'{was}','now':'{now}'"))
+        }
+      }
+
+      shown = fay.get(path)
+      expect shown.json_at("approval.changed_days") == "[{changes.join(",")}]"
+      expect shown.text_at("status")
+        == if changes.is_empty() { "closed" } else { "awaiting_farmer" }
+
+      advised = fay.get("/probes/{north}/advice?{february}")
+      expect List.filled_by(
+        advised.int_at("items.size"),
+        at => advised.text_at("items.{at}.advice"),
+      ) == model.filter_map(day => day.advice())
+    }
   })
 }
