@@ -107,6 +107,5 @@ pub proof fn clashing_certificates_block_approval(
   path: List<Link> = [first, second.reversed()]
   prove reliance.is_simple_path(chain, links.laboratory, first.to)
     and links.is_drawn_from(chain, both)
-  prove reliance.is_on_a_chain(first, both, first.to)
   prove reliance.is_relied_loop(path, both, first.to) and not loops.agrees(path)
 }

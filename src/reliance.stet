@@ -98,10 +98,6 @@ pub proof fn more_evidence_hides_no_loop(fewer: [Link], more: [Link], probe: Str
   prove every path: List<Link> {
     if links.is_drawn_from(path, fewer) { links.is_drawn_from(path, more) }
   }
-
-  prove every link: Link {
-    if is_on_a_chain(link, fewer, probe) { is_on_a_chain(link, more, probe) }
-  }
 }
 
 proof fn relied_loop_is_kept(anchors: Anchors, evidence: [Link], probe: Str, path: [Link]) {
