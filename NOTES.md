@@ -20,6 +20,8 @@ otherwise.
 6. **Can a probe change farmer or threshold?** No, since that would rewrite past advice with no
    case. Register it again for its new field. If its farmer has left, a case that needs their
    acknowledgment stays open.
+7. **May a farmer see an offset that came from comparisons with a neighbor's probe?** Yes. They see
+   the approved offset and its uncertainty, but not the chain, or any loop that holds their case up.
 
 ## What must always hold
 1. No offset is approved without an unbroken chain of comparisons to a reference probe that was in

@@ -85,32 +85,66 @@ A case is `open`, `rejected`, `awaiting_farmer` or `closed`. A list that has a `
 be 64 KiB, which is about 1,200 readings, and an acknowledgment may be 2 MB.
 
 All data is held in memory as well as on disk. With 5,000 probes, 100,000 comparisons and a million
-readings in one span, the server used 190 MB, and an approval took under 0.3 s. One that needs over
-about a second is refused with 422, and has to be split into shorter spans.
+readings of one probe in one span, the server used 220 MB, and an approval took about 0.35 s. One
+that needs over about a second is refused with 422, and has to be split into shorter spans.
 
 ## What's proved, and what isn't
 
-**Proved for every route,** trusting the store, and checked again as each change is saved:
+The proofs trust the store. They're about requests that finish, and a server that refused everything
+would pass most of them, so it's tests that show that a valid request is accepted. A rule covers each
+change as it's saved, and doesn't look back at older rows.
+
+**Proved for every route,** and checked again as each change is saved:
 - A raw reading or a probe is never altered or removed.
 - A calibration or a comparison can only be withdrawn, once, by an agronomist.
 - Only an agronomist decides a case, and the decision is never rewritten.
 - A case that lists changed days is closed only by its probe's farmer.
+- An approved chain runs unbroken from the laboratory to the probe, through stored measurements that
+  haven't been withdrawn, with the values, uncertainties and dates that were recorded. The offset
+  and its uncertainty are their sums. Its calibration covers the whole span, and the day of each
+  of its comparisons. This rests on the first check below.
+
+**Proved for every route,** and not checked again as it's saved:
+- No offset is approved while a loop disagrees that shares a measurement with any chain to its probe.
+  That covers every stored measurement that overlaps the span and hasn't been withdrawn. A chain or
+  a loop passes no probe twice. This rests on the second and third checks below.
+- An approval lists exactly the days in its span whose advice it changes, once each and in order,
+  with the right `was` and `now`. That's judged by each day's driest stored reading, and the offset
+  of the latest earlier approval that covers it.
+
+**Proved of what a farmer reads,** trusting each handler to pass on the real caller:
+- Asking for someone else's probe, readings, advice or case gets just the refusal that a made-up id
+  does, whatever is stored.
+- The reply about one probe or case depends on no row but that case, its probe and the farmer's role.
+- No page of probes or cases has someone else's on it.
+- This says nothing of how long a reply takes. An approved offset and its uncertainty do come from
+  comparisons with other people's probes, and the farmer is meant to see those two numbers.
 
 **Proved of the arithmetic:**
 - If each measurement is as good as it says, and the probes didn't drift during the span, no loop
   disagrees, and the true offset is within the uncertainty of any chain that passes the check below.
-- Of the days that were found, exactly those whose advice changes are listed. Finding each day's
-  driest reading and current offset is only tested.
+- A loop that blocks a proposal is made of the span's measurements, and really does disagree. That
+  rests on the third check below.
 
-**Checked on every call:**
-- An approved chain runs unbroken from a calibration to the probe, is made of stored measurements
-  that haven't been withdrawn, and adds up to the offset. It's proved that in a chain which passes,
-  every comparison was made while that calibration was valid.
-- The search for a disagreeing loop checks its own answer. It's proved that an answer which passes
-  misses no such loop among the measurements that it was given. Choosing those is only tested.
+**Checked on every call.** The three searches aren't proved. Each checks its own answer, and if that
+were wrong, the request would get 500 and save nothing.
+1. The chain that was found is unbroken, has the right dates, and adds up.
+2. Each measurement that's left out of the search for loops is on no chain to the probe.
+3. That search ends with offsets that fit every measurement in it, or with a loop that disagrees.
+
+**Only checked as each change is saved:**
+- Only the administrator changes roles.
+- A new approval sorts after its probe's earlier ones, so that it's the one that applies.
 
 **Only tested:**
-- That a chain is found whenever there is one, that it's the least uncertain, and which loops block
-  an approval. These are compared with trying every chain and loop of small generated networks.
-- Who may see and record what, that the farmer has to name exactly the listed days, and the replies.
+- That a chain is found whenever there is one, that it's the least uncertain, that a loop off to one
+  side blocks nothing, and that `/contradictions` shows a loop if any disagrees. These are compared
+  with trying every chain and loop of small generated networks.
+- That a measurement names only registered probes, so a comparison can't pose as a calibration.
+- That the advice and the changed days reach the farmer's replies. Those are compared with a plain
+  calendar, over generated readings, approvals and restarts.
+- That a farmer's cursors and page sizes, their own readings and advice, and the refusals of writes
+  and of staff's routes don't depend on another farmer's data. Every route but those for joining and
+  logging in and out is asked before and after that data changes, and has to reply the same.
+- Who may record what, that the farmer has to name exactly the listed days, and the other replies.
 - Requests that race, and crashes and disk faults during an approval.
