@@ -32,3 +32,28 @@ test "later comparisons don't slow the review of an earlier span" {
   for _ in 0..2_000 { record(edit stored, comparison(day(21))) }
   with_cpu_limit(100us, () => { expect stored.review("a", span) is :supported(_) })
 }
+
+type DayOfMonth = Int where 1 <= it <= 31
+type Stray = compared(DayOfMonth) | expired(DayOfMonth)
+type Strays = List<Stray> where 1 <= it.size <= 3
+
+test "a review's work doesn't grow with comparisons outside its span, or with expired calibrations" (
+  ends: [DayOfMonth; 2],
+  strays: Strays,
+) {
+  reviewed = days(min(ends[0], ends[1]), max(ends[0], ends[1]))
+  var stored = State {}
+  record(edit stored, calibration(days(1, 31)))
+  record(edit stored, comparison(day(ends[0])))
+  for stray in strays {
+    finding = match stray {
+      :compared(number) => comparison(day(number))
+      :expired(number) => calibration(days(1, number))
+    }
+
+    if finding.dates().overlaps(reviewed) { continue }
+    for _ in 0..500 { record(edit stored, finding) }
+  }
+
+  with_cpu_limit(50us, () => { expect stored.review("b", reviewed) is :supported(_) })
+}
