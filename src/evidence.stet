@@ -10,12 +10,33 @@ pub fn State.evidence(self, span: Span) -> List<Link> {
 
   prove every date: Date {
     if span.from <= date { span.from.day_number() <= date.day_number() }
+      and if date <= span.through { date.day_number() <= span.through.day_number() }
   } by {
     time.epoch_day_is_monotonic(date, span.from)
+    time.epoch_day_is_monotonic(span.through, date)
   }
 
+  (first, last) = (span.from.day_number(), span.through.day_number())
   var found = List<Link>()
-  for row in @measurements.all_by(it => it.last_day).from(span.from.day_number()) {
+  for row in @measurements.all_by(it => it.last_day).from(first).through(last) {
+    invariant every link in found { is_evidence(@measurements, span, link) }
+    invariant every link: Link {
+      if is_evidence(@measurements, span, link) and link.dates.through.day_number() <= last {
+        found.has(link) or _rest.rows_left().has(link.measurement)
+      }
+    }
+
+    if as_evidence(row.key(), row.value(), span) is some(link) { found.push(link) }
+  }
+
+  // Only a calibration can overlap the span and outlast it, so no later comparison is visited.
+  prove every link: Link {
+    if is_evidence(@measurements, span, link) and link.dates.through.day_number() > last {
+      @measurements.row(link.measurement)?.finding is some(:calibration(_))
+    }
+  }
+
+  for row in @measurements.all_by(it => it.expiry).from(last + 1) {
     invariant every link in found { is_evidence(@measurements, span, link) }
     invariant every link: Link {
       if is_evidence(@measurements, span, link) {
@@ -23,13 +44,15 @@ pub fn State.evidence(self, span: Span) -> List<Link> {
       }
     }
 
-    Measurement { finding, withdrawn, .. } = row.value()
-    if withdrawn is none and finding.dates().overlaps(span) {
-      found.push(Link.of(row.key(), finding))
-    }
+    if as_evidence(row.key(), row.value(), span) is some(link) { found.push(link) }
   }
 
   found
+}
+
+fn as_evidence(id: Str, stored: Measurement, span: Span) -> Link? {
+  if stored.withdrawn is not none or not stored.finding.dates().overlaps(span) { return none }
+  Link.of(id, stored.finding)
 }
 
 spec fn is_evidence(measurements: Measurements, span: Span, link: Link) -> Bool {

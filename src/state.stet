@@ -26,14 +26,22 @@ pub type Readings = store.Table<ReadingKey, Moisture>
 
 pub type Measurements = store.Table<Text, Measurement, store.InMemory, MeasurementIndexes>
 
-// `last_day` is a day number, since a proof knows how an index orders those, but not dates.
-pub data MeasurementIndexes { probe: store.Index<Text>, last_day: store.Index<Int> }
+// `expiry` is `last_day` for calibrations alone. Both are day numbers, since a proof knows how an
+// index orders those, but not dates.
+pub data MeasurementIndexes {
+  probe: store.Index<Text>,
+  last_day: store.Index<Int>,
+  expiry: store.Index<Int>,
+}
 
 pub MeasurementIndexes is store.Indexes<Text, Measurement> {
   fn add_keys(edit self, _id: Text, measurement: Measurement) {
     // With a loop here, no proof could tell which rows a walk of these indexes reaches.
     match measurement.finding {
-      :calibration(calibration) => @probe.add(calibration.probe)
+      :calibration(calibration) => {
+        @probe.add(calibration.probe)
+        @expiry.add(calibration.valid.through.day_number())
+      }
       :comparison(comparison) => {
         @probe.add(comparison.first.probe)
         @probe.add(comparison.second.probe)
