@@ -2,9 +2,11 @@
 // test, CPU time is counted in calls and loop passes, so these don't depend on the machine.
 import tasks
 import time { Date }
+import ./links { Link, laboratory }
 import ./measures { Span }
 import ./records { Calibration, Comparison, Finding, Measurement, Side, Signature }
-import ./samples { day, days, span }
+import ./review
+import ./samples { day, days, measured, span }
 import ./state { State }
 
 // The test fails if the work needs more than this.
@@ -56,4 +58,26 @@ test "a review's work doesn't grow with comparisons outside its span, or with ex
   }
 
   with_cpu_limit(50us, () => { expect stored.review("b", reviewed) is :supported(_) })
+}
+
+// Rows of probes that each lead away from the reference, one comparison at a time.
+fn rows_of_probes(row_count: Int, length: Int) -> List<Link> {
+  var evidence: List<Link> = [measured(laboratory, "ref", 0, 0.2)]
+  for row in 0..row_count {
+    evidence.push(measured("ref", "{row}.0", 0, 0.5))
+    for at in 1..length {
+      evidence.push(measured("{row}.{at - 1}", "{row}.{at}", 0, 0.5))
+    }
+  }
+
+  evidence
+}
+
+test "two long rows that are compared pair by pair don't slow the review of another probe" {
+  var evidence = rows_of_probes(2, 1_000)
+  for at in 0..1_000 { evidence.push(measured("0.{at}", "1.{at}", 0, 0.5)) }
+  evidence.push(measured(laboratory, "other", 0, 0.2))
+  with_cpu_limit(2us * evidence.size, () => {
+    expect review.assess(evidence, "other", span) is :supported(_)
+  })
 }
