@@ -1,5 +1,6 @@
 // An approval that needs over about a second is refused, so a review mustn't do needless work. In a
 // test, CPU time is counted in calls and loop passes, so these don't depend on the machine.
+import random
 import tasks
 import time { Date }
 import ./links { Link, laboratory }
@@ -79,5 +80,43 @@ test "two long rows that are compared pair by pair don't slow the review of anot
   evidence.push(measured(laboratory, "other", 0, 0.2))
   with_cpu_limit(2us * evidence.size, () => {
     expect review.assess(evidence, "other", span) is :supported(_)
+  })
+}
+
+const row_length = 1_000
+
+type RowCount = Int where 1 <= it <= 3
+type Place = Int where 0 <= it < row_length
+
+// Compares each probe of the first row with the one that's `shift` places on, in any row.
+data Sweep { other_row: RowCount, shift: Place }
+type Sweeps = List<Sweep> where it.size <= 3
+
+test "a review's work is in proportion to its evidence, however long the loops are" (
+  row_count: RowCount,
+  sweeps: Sweeps,
+  mistake: Place?,
+  newcomer: Place?,
+  seed: u64,
+) {
+  var evidence = rows_of_probes(row_count, row_length)
+  for sweep in sweeps {
+    for at in 0..row_length {
+      other = "{sweep.other_row % row_count}.{(at + sweep.shift) % row_length}"
+      if other != "0.{at}" { evidence.push(measured("0.{at}", other, 0, 0.5)) }
+    }
+  }
+
+  if mistake is some(at) { evidence.push(measured("ref", "0.{at}", 100, 0.5)) }
+  var rng = random.new(seed)
+  rng.shuffle(edit evidence)
+
+  // The probe that comes last decides where a search begins.
+  neighbor: Text = newcomer.map(at => "0.{at}") else "ref"
+  evidence.push(measured(neighbor, "newcomer", 0, 0.5))
+
+  with_cpu_limit(10us * evidence.size, () => {
+    is_supported = review.assess(evidence, "0.{row_length - 1}", span) is :supported(_)
+    expect is_supported == review.contradictions(evidence).is_empty()
   })
 }
