@@ -14,16 +14,21 @@ pub fn split(evidence: [Link]) -> List<List<Link>> {
   forest = network.shortest_paths(roots, List.filled(ends.size, u32(1)))
 
   // A link that's outside the forest closes a loop with it, which is found by climbing from both
-  // of its ends until they meet. Loops that share a link then merge.
-  var joined = graph.UnionFind.new()
+  // of its ends until they meet. The meshes on the way then merge. Each is crossed in one jump, to
+  // its point that's nearest the root, so that a long loop isn't climbed again for every link.
+  var joined = graph.UnionFind.new(), tops = Map<Size, Int>()
   for edge, (from, to) in ends {
-    var lower = from, upper = to
+    var lower = from, upper = to, crossed = List<Size>()
     while lower != upper {
       if depth(forest, lower) < depth(forest, upper) { swap(edit lower, edit upper) }
       (parent, branch) = forest.last_step(lower) else panic("the ends meet at or below their root")
-      _ = joined.union(edge, branch)
-      lower = parent
+      mesh = joined.find(branch)
+      crossed.push(mesh)
+      lower = tops.get(mesh) else parent
     }
+
+    for mesh in crossed { _ = joined.union(edge, mesh) }
+    tops[joined.find(edge)] = lower
   }
 
   var by_label = Map<Size, List<Link>>()
