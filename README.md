@@ -96,7 +96,8 @@ change as it's saved, and doesn't look back at older rows.
 
 **Proved for every route,** and checked again as each change is saved:
 - A raw reading or a probe is never altered or removed.
-- A calibration or a comparison can only be withdrawn, once, by an agronomist.
+- A calibration or a comparison names only registered probes. Once saved, it can only be withdrawn,
+  once, by an agronomist.
 - Only an agronomist decides a case, and the decision is never rewritten.
 - A case that lists changed days is closed only by its probe's farmer.
 - An approved chain runs unbroken from the laboratory to the probe, through stored measurements that
@@ -134,13 +135,13 @@ were wrong, the request would get 500 and save nothing.
 
 **Only checked as each change is saved:**
 - Only the administrator changes roles.
+- No probe has the laboratory's id, so a comparison can't pose as a calibration.
 - A new approval sorts after its probe's earlier ones, so that it's the one that applies.
 
 **Only tested:**
 - That a chain is found whenever there is one, that it's the least uncertain, that a loop off to one
   side blocks nothing, and that `/contradictions` shows a loop if any disagrees. These are compared
   with trying every chain and loop of small generated networks.
-- That a measurement names only registered probes, so a comparison can't pose as a calibration.
 - That the advice and the changed days reach the farmer's replies. Those are compared with a plain
   calendar, over generated readings, approvals and restarts.
 - That a farmer's cursors and page sizes, their own readings and advice, and the refusals of writes

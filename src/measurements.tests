@@ -22,6 +22,7 @@ test "impossible measurements are refused" {
     expect coop.compare((north, "24"), (north, "22")).text_at("error") == "same_probe"
     expect coop.compare((north, "24"), ("nothing", "22")).text_at("error") == "unknown_probe"
     expect coop.compare((north, "24"), ("laboratory", "22")).text_at("error") == "unknown_probe"
+    expect coop.compare(("laboratory", "22"), (north, "24")).text_at("error") == "unknown_probe"
     expect coop.compare((north, "24"), (south, "22"), "2027-03-02").text_at("error")
       == "future_date"
     expect coop.compare((north, "24"), (south, "101")).status() == 400

@@ -10,7 +10,7 @@ import ./case { Approval, Case }
 import ./links { Link }
 import ./loops
 import ./measures { Moisture, Percent, Span }
-import ./records { Measurement, Probe, Signature }
+import ./records { Finding, Measurement, Probe, Signature }
 import ./reliance
 import ./review { Review }
 
@@ -101,6 +101,15 @@ pub State is saved_state.Stored {
     kept_readings_are_fixed = tx.keeps_rule("a raw reading is never altered", readings_are_fixed)
     proved require kept_readings_are_fixed
 
+    // Together, these two keep a comparison from posing as a calibration.
+    tx.guard_rule("no probe has the laboratory's id", not probes.has(links.laboratory))
+    of_known_probes = measurements.all_changes(before.measurements, (_, was, now) => {
+      was is not none or (now is some(added) and after.has_probes_of(added.finding))
+    })
+
+    kept_of_known_probes = tx.keeps_rule("a measurement names registered probes", of_known_probes)
+    proved require kept_of_known_probes
+
     by_agronomist = before.roles.get(tx.user_id) == :agronomist
     only_withdrawn = measurements.all_changes(before.measurements, (_, was, now) => {
       was is not some(earlier)
@@ -167,6 +176,15 @@ pub State is saved_state.Stored {
         }
       }
     }
+  }
+}
+
+// This doesn't call `Finding.probes`, as the route does, so that a slip there can't fool them both.
+fn State.has_probes_of(self, finding: Finding) -> Bool {
+  match finding {
+    :calibration(calibration) => @probes.has(calibration.probe)
+    :comparison(comparison) =>
+      @probes.has(comparison.first.probe) and @probes.has(comparison.second.probe)
   }
 }
 

@@ -4,7 +4,7 @@ import ./advice { ChangedDay }
 import ./case { Approval, Status }
 import ./chains { Proposal }
 import ./measures { Difference }
-import ./records { Calibration, Irrigation, Remark }
+import ./records { Calibration, Comparison, Irrigation, Remark, Side }
 
 fn staffed() -> State {
   var state = State {}
@@ -83,6 +83,36 @@ test "a measurement can only be withdrawn, once, by an agronomist" {
 
   before.measurements.put("m", certified(1, "ada"))
   expect broken_rule(before, "ada", state => state.measurements.put("m", certified(1))) == rule
+}
+
+fn compared(first: Str, second: Str) -> Measurement {
+  comparison = Comparison {
+    date: year.from,
+    first: Side { probe: first, reading: 20 },
+    second: Side { probe: second, reading: 20 },
+    uncertainty: 0.5,
+  }
+
+  Measurement { finding: :comparison(comparison), recorded: signed("tom") }
+}
+
+test "a measurement names registered probes, and the laboratory is never one" {
+  rule = "a measurement names registered probes"
+  var before = staffed()
+  expect broken_rule(before, "tom", state => state.measurements.put("m", certified(1))) == rule
+
+  spare = Probe { name: "spare", irrigation: none }
+  for id in ["north", "south"] { before.probes.put(id, spare) }
+  for good in [certified(1), compared("north", "south")] {
+    expect broken_rule(before, "tom", state => state.measurements.put("m", good)) is none
+  }
+
+  for bad in [compared(links.laboratory, "north"), compared("north", links.laboratory)] {
+    expect broken_rule(before, "tom", state => state.measurements.put("m", bad)) == rule
+  }
+
+  expect broken_rule(before, "tom", state => state.probes.put(links.laboratory, spare))
+    == "no probe has the laboratory's id"
 }
 
 fn with_case(status: Status) -> State {
