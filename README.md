@@ -98,7 +98,7 @@ change as it's saved, and doesn't look back at older rows.
 - A raw reading or a probe is never altered or removed.
 - A calibration or a comparison names only registered probes. Once saved, it can only be withdrawn,
   once, by an agronomist.
-- Only an agronomist decides a case, and the decision is never rewritten.
+- Only an agronomist decides a case, and the decision names them and is never rewritten.
 - A case that lists changed days is closed only by its probe's farmer.
 - An approved chain runs unbroken from the laboratory to the probe, through stored measurements that
   haven't been withdrawn, with the values, uncertainties and dates that were recorded. The offset

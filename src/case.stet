@@ -38,6 +38,14 @@ pub fn Case.approve(edit self, take approval: Approval) {
   }
 }
 
+pub fn Case.was_decided_by(self, user_id: Str) -> Bool {
+  match @status {
+    :open => false
+    :rejected(remark) => remark.signed.by == user_id
+    :awaiting_farmer(approval) | :closed(approval, _) => approval.signed.by == user_id
+  }
+}
+
 // Whether this is `earlier`, one step on, with nothing that was already settled changed.
 pub fn Case.follows(self, earlier: Case) -> Bool {
   is_next = match earlier.status {

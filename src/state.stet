@@ -134,6 +134,13 @@ pub State is saved_state.Stored {
     kept_rightly_decided = tx.keeps_rule("only an agronomist decides a case", rightly_decided)
     proved require kept_rightly_decided
 
+    rightly_signed = cases.all_changes(before.cases, (_, was, now) => {
+      was?.status is not some(:open) or (now is some(later) and later.was_decided_by(tx.user_id))
+    })
+
+    kept_rightly_signed = tx.keeps_rule("a decision names who made it", rightly_signed)
+    proved require kept_rightly_signed
+
     rightly_closed = cases.all_changes(before.cases, (_, _, now) => {
       now is not some(later) or before.has_needed_acknowledgment(later, tx.user_id)
     })

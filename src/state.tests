@@ -156,6 +156,14 @@ fn approval_of(link: Link) -> Approval {
 
 const sound = approval_of(Link.of("m", certified(1).finding))
 
+test "a decision can't be made in someone else's name" {
+  forged = Approval { ..sound, changed_days: [], signed: signed("tom") }
+  remark = Remark { reason: "no", signed: signed("tom") }
+  for status in [Status.rejected(remark), :awaiting_farmer(forged), :closed(forged, none)] {
+    expect rule_against(with_case(:open), "ada", status) == "a decision names who made it"
+  }
+}
+
 test "only the farmer's own acknowledgment closes a case that changed advice" {
   rule = "changed advice is acknowledged by its farmer"
   waiting = with_case(:awaiting_farmer(sound))
