@@ -42,6 +42,15 @@ pub data CaseView {
 pub CaseView is Json
 
 pub fn CaseView.of(id: Str, shown: Case) -> CaseView {
+  // The rules on stored approvals only help a farmer who is shown what was stored.
+  claim if shown.approval() is some(saved) {
+    result.approval is some(told)
+      and told.offset == saved.proposal.offset
+      and told.uncertainty == saved.proposal.uncertainty
+      and told.changed_days == saved.changed_days
+      and told.signed == saved.signed
+  }
+
   CaseView {
     id,
     probe: shown.probe,

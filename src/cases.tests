@@ -81,6 +81,7 @@ test "a farmer isn't shown the chain, which passes through other people's probes
     _ = coop.approve(path, "-2")
     expect coop.tom.get(path).text_at("chain.0.to") == reference
     expect coop.fay.client.get(path).json_at("approval.offset") == "-2.00"
+    expect coop.fay.client.get(path).json_at("approval.uncertainty") == "0.70"
     expect not coop.fay.client.get(path).contains(reference)
   })
 }
