@@ -109,7 +109,11 @@ test "a case that changes past advice closes only when its farmer acknowledges t
 
     expect coop.ada.post("{path}/acknowledge", both).status() == 403
     expect gus.post("{path}/acknowledge", both).status() == 404
-    for wrong in [acknowledgment(["2027-02-02"]), acknowledgment(["2027-02-02", "2027-02-04"])] {
+    for wrong in [
+      acknowledgment(["2027-02-02"]),
+      acknowledgment(["2027-02-02", "2027-02-04"]),
+      acknowledgment(["2027-02-02", "2027-02-03", "2027-02-04"]),
+    ] {
       expect fay.post("{path}/acknowledge", wrong).text_at("error") == "different_days"
     }
 

@@ -1,5 +1,5 @@
 import server/scenarios
-import ./cooperative { with_cooperative }
+import ./cooperative { Cooperative, with_cooperative }
 
 with scenarios
 
@@ -39,5 +39,17 @@ test "only an agronomist withdraws a measurement, and it stays on record" {
     expect coop.withdraw(id).status() == 200
     expect coop.withdraw(id).text_at("error") == "already_withdrawn"
     expect coop.tom.get("/measurements/{id}").text_at("withdrawn.reason") == "air gap"
+  })
+}
+
+test "only a technician records evidence or readings" {
+  with_cooperative(coop => {
+    (north, south) = (coop.field_probe("north"), coop.field_probe("south"))
+    for client in [coop.ada, coop.fay.client, coop.admin] {
+      posing = Cooperative { ..coop, tom: client }
+      expect posing.calibrate(north, "0").status() == 403
+      expect posing.compare((north, "24"), (south, "22")).status() == 403
+      expect posing.send_readings(north, [("2027-02-01", "06:00:00", "20")]).status() == 403
+    }
   })
 }

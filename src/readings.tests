@@ -1,4 +1,4 @@
-import server/scenarios
+import server/scenarios { wait }
 import ./cooperative { appoint, february, with_cooperative }
 
 with scenarios
@@ -27,6 +27,16 @@ test "impossible readings are refused" {
     tomorrow = [("2027-03-02", "06:00:00", "20")]
     expect coop.send_readings(north, tomorrow).text_at("error") == "future_date"
     expect coop.send_readings("nothing", []).status() == 404
+  })
+}
+
+test "a date is accepted once it has begun at UTC+14" {
+  with_cooperative(coop => {
+    (north, tomorrow) = (coop.field_probe("north"), [("2027-03-02", "00:00:00", "20")])
+    wait(55m)  // The scene began just after 09:00 UTC.
+    expect coop.send_readings(north, tomorrow).text_at("error") == "future_date"
+    wait(5m)
+    expect coop.send_readings(north, tomorrow).status() == 200
   })
 }
 

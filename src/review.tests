@@ -1,6 +1,6 @@
 import ./links { laboratory }
 import ./samples {
-  Sketches, days, drawn, every_contradiction, every_path, measured, point_names, span,
+  Sketches, days, drawn, every_contradiction, every_loop, every_path, measured, point_names, span,
 }
 
 test "a loop blocks the probes on it and beyond it, but not those before it or beside it" {
@@ -42,5 +42,20 @@ test "the verdict is the one from trying every chain and every loop" (sketches: 
       :contradicted(blocked) => expect blocking.has(blocked.contradiction.links)
       :supported(_) => expect not used.is_empty() and blocking.is_empty()
     }
+  }
+}
+
+fn shares_a_link(path: [Link], other: [Link]) -> Bool {
+  path.any(link => other.any(it => it.measurement == link.measurement))
+}
+
+test "each group of interlocking loops that disagrees is listed once" (sketches: Sketches) {
+  evidence = drawn(sketches)
+  (listed, all_loops) = (contradictions(evidence), every_loop(evidence))
+  bad_loops = every_contradiction(evidence)
+  for link in evidence {
+    if not bad_loops.any(path => shares_a_link(path, [link])) { continue }
+    group = all_loops.filter(path => shares_a_link(path, [link]))
+    expect listed.count(found => group.any(path => shares_a_link(path, found.links))) == 1
   }
 }
