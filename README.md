@@ -87,6 +87,8 @@ be 64 KiB, which is about 1,200 readings, and an acknowledgment may be 2 MB.
 All data is held in memory as well as on disk. With 5,000 probes, 100,000 comparisons and a million
 readings of one probe in one span, the server used 220 MB, and an approval took about 0.35 s. One
 that needs over about a second is refused with 422, and has to be split into shorter spans.
+Comparisons outside the span add nothing to that time. An approval also loads its probe's earlier
+ones, and is refused with 413 once their chains come to about a million links in all.
 
 ## What's proved, and what isn't
 
@@ -117,6 +119,7 @@ change as it's saved, and doesn't look back at older rows.
 - Asking for someone else's probe, readings, advice or case gets just the refusal that a made-up id
   does, whatever is stored.
 - The reply about one probe or case depends on no row but that case, its probe and the farmer's role.
+- A case's view has the offset, uncertainty and changed days of the approval that it was made from.
 - No page of probes or cases has someone else's on it.
 - This says nothing of how long a reply takes. An approved offset and its uncertainty do come from
   comparisons with other people's probes, and the farmer is meant to see those two numbers.
@@ -140,8 +143,10 @@ were wrong, the request would get 500 and save nothing.
 
 **Only tested:**
 - That a chain is found whenever there is one, that it's the least uncertain, that a loop off to one
-  side blocks nothing, and that `/contradictions` shows a loop if any disagrees. These are compared
-  with trying every chain and loop of small generated networks.
+  side blocks nothing, and that `/contradictions` shows a loop from each group that disagrees. These
+  are compared with trying every chain and loop of small generated networks.
+- That a review's work is in proportion to the span's measurements, on generated networks with long
+  loops, and doesn't grow with comparisons on other dates.
 - That the advice and the changed days reach the farmer's replies. Those are compared with a plain
   calendar, over generated readings, approvals and restarts.
 - That a farmer's cursors and page sizes, their own readings and advice, and the refusals of writes
