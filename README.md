@@ -84,6 +84,13 @@ A case is `open`, `rejected`, `awaiting_farmer` or `closed`. A list that has a `
 `?cursor=`, and a `limit` of up to 1,000. An error is `{"error": code, "message": text}`. A body may
 be 64 KiB, which is about 1,200 readings, and an acknowledgment may be 2 MB.
 
+## Limits
+
+- Only comparisons inside a span are checked against each other. So before trusting a narrow span,
+  the agronomist should look at `/contradictions` for wider dates.
+- A recalibration that disagrees with the certificate before it blocks spans that touch both, and
+  those have to be split.
+
 All data is held in memory as well as on disk. With 5,000 probes, 100,000 comparisons and a million
 readings of one probe in one span, the server used 220 MB, and an approval took about 0.35 s. One
 that needs over about a second is refused with 422, and has to be split into shorter spans.
