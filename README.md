@@ -65,7 +65,7 @@ of its ends. *Staff* are technicians and agronomists. A farmer sees only their o
 | `PUT`, `DELETE /people/:id/role` | administrator | Gives a member one role, or takes it away |
 | `POST /probes` | technician | Registers a probe. Without `irrigation`, it gives no advice |
 | `GET /probes`, `/probes/:id` | staff, farmer | Shows probes |
-| `POST /probes/:id/readings` | technician | Saves a whole batch or none of it. Repeats are ignored |
+| `POST /probes/:id/readings` | technician | Saves a whole batch or none of it. Repeats are ignored, and 409 `reading_exists` names the first reading that differs |
 | `GET /probes/:id/readings?from&through` | staff, farmer | Lists raw readings |
 | `GET /probes/:id/advice?from&through` | staff, farmer | Gives each day's offset and advice |
 | `POST /calibrations`, `/comparisons` | technician | Records a measurement |

@@ -44,3 +44,17 @@ pub fn refuse_future(date: Date, now: Moment) {
 
 pub data Reason { reason: Explanation }
 pub Reason is Json
+
+// Adds to a refusal's message. The caller is sent the detail, but the log isn't.
+pub fn with_detail(take refusal: error.Error, detail: Str) -> error.Error {
+  error.with_sentence(refusal, `{detail}`, [("detail", detail)])
+}
+
+data Refusal is Json { error: Text, message: Text }
+
+pub fn error_reply(request: http.Request, failure: error.Error) -> http.Response {
+  some((_, [("detail", detail)])) =
+    failure.sentence() else return http.coded_errors(request, failure)
+  message = "{failure.public_message()}: {detail}"
+  http.json(failure.status, json.encode(Refusal { error: failure.client_code(), message }))
+}

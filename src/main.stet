@@ -10,6 +10,7 @@ import server/http
 import server/members
 import server/saved_state
 import ./accounts
+import ./api
 import ./cases
 import ./measurements
 import ./privacy
@@ -48,7 +49,7 @@ pub fn main() {
         port,
         http_config,
         sign_in,
-        http.coded_errors,
+        api.error_reply,
         add_routes,
         store: database.upkeep(),
       )

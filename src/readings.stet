@@ -43,13 +43,19 @@ fn add_new(edit stored: Readings, probe: Str, sent: [Reading]) -> Int {
         stored.insert(key, reading.value)
         added += 1
       }
-      some(value) => if value != reading.value {
-        fail error.conflict("a raw reading can't be altered", code: "reading_exists")
-      }
+      some(value) => if value != reading.value { fail altered(reading, value) }
     }
   }
 
   added
+}
+
+// `earlier` is the value that's stored, or that came earlier in the same batch.
+fn altered(reading: Reading, earlier: Moisture) -> error.Error {
+  api.with_detail(
+    error.conflict("a raw reading can't be altered", code: "reading_exists"),
+    "{reading.date} at {reading.time} was {earlier}, and is now sent as {reading.value}",
+  )
 }
 
 spec fn keeps_all(before: Readings, after: Readings) -> Bool {

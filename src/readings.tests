@@ -17,6 +17,32 @@ test "a reading can be sent again but not altered, and a batch is saved whole or
   })
 }
 
+test "a refused batch names its first reading that differs from a stored or an earlier one" {
+  with_cooperative(coop => {
+    north = coop.field_probe("north")
+    expect coop.send_readings(north, [("2026-06-02", "06:00", "21")]).status() == 200
+    altered = ("2026-06-02", "06:00", "25")
+    clocks_go_back: List<(Str, Str, Str)> = [
+      ("2026-10-25", "00:30", "21.01"),
+      ("2026-10-25", "01:30", "21"),
+      ("2026-10-25", "01:30", "20.98"),
+    ]
+
+    for (batch, named) in [
+      (clocks_go_back + [altered], "2026-10-25 at 01:30:00 was 21.00, and is now sent as 20.98"),
+      ([altered] + clocks_go_back, "2026-06-02 at 06:00:00 was 21.00, and is now sent as 25.00"),
+    ] {
+      refused = coop.send_readings(north, batch)
+      expect refused.status() == 409 and refused.text_at("error") == "reading_exists"
+      expect refused.text_at("message") == "a raw reading can't be altered: {named}"
+    }
+
+    expect coop.tom.get("/probes/{north}/readings?from=2026-01-01&through=2026-12-31")
+        .json_at("items")
+      == `[{"date":"2026-06-02","time":"06:00:00","value":21.00}]`
+  })
+}
+
 test "impossible readings are refused" {
   with_cooperative(coop => {
     north = coop.field_probe("north")
