@@ -47,7 +47,7 @@ send $technician POST /probes/$north/readings \
 id=$(send $technician POST /cases \
   '{"probe":"'$north'","span":{"from":"2026-06-01","through":"2026-08-31"}}' | field id)
 send $agronomist GET /cases/$id
-send $agronomist POST /cases/$id/approve '{"offset":-2}'
+send $agronomist POST /cases/$id/approve '{"offset":-2,"uncertainty":0.7}'
 send $farmer POST /cases/$id/acknowledge '{"days":["2026-06-02"]}'
 send $farmer GET "/probes/$north/advice?from=2026-06-01&through=2026-06-30"
 ```
@@ -75,7 +75,7 @@ of its ends. *Staff* are technicians and agronomists. A farmer sees only their o
 | `GET /contradictions?from&through` | staff | Shows one disagreeing loop from each group of interlocking loops |
 | `POST /cases` | staff | Opens a case for a probe and a span |
 | `GET /cases?probe&status`, `/cases/:id` | staff, farmer | Shows cases. For one case, staff also get its approved `chain`, and today's verdict as `review` |
-| `POST /cases/:id/approve` | agronomist | Applies the `offset`, or gets 409 `no_chain`, `contradicted` or `different_offset` |
+| `POST /cases/:id/approve` | agronomist | Applies the `offset`, or gets 409 `no_chain`, `contradicted` or `different_offset`. If `uncertainty` is sent too and isn't the proposal's, it gets 409 `different_uncertainty` |
 | `POST /cases/:id/reject` | agronomist | Ends an open case, with a `reason` |
 | `POST /cases/:id/acknowledge` | its farmer | Closes a case, given exactly the listed `days` |
 | `GET /healthz` | anyone | Says that the server is up |

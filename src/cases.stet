@@ -91,8 +91,8 @@ fn open(caller: SignedIn<Text>, request: Request, new: NewCase) -> Response {
   })
 }
 
-// The agronomist names the offset that they reviewed, since new evidence may have changed it.
-data Reviewed is Json { offset: Percent }
+// The agronomist names what they reviewed, since new evidence may have changed it.
+data Reviewed is Json { offset: Percent, uncertainty: Percent? }
 
 // The evidence is assessed inside the change, so that nothing can arrive between the two.
 fn approve(caller: SignedIn<Text>, request: Request, id: Str, reviewed: Reviewed) -> Response {
@@ -102,6 +102,13 @@ fn approve(caller: SignedIn<Text>, request: Request, id: Str, reviewed: Reviewed
     proposal = supported_proposal(state, found)
     if proposal.offset != reviewed.offset {
       fail error.conflict("the evidence gives a different offset", code: "different_offset")
+    }
+
+    if reviewed.uncertainty is some(confirmed) and confirmed != proposal.uncertainty {
+      fail error.conflict(
+        "the evidence gives a different uncertainty",
+        code: "different_uncertainty",
+      )
     }
 
     changed_days = state.days_changed_by(found, proposal.offset)

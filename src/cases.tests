@@ -1,5 +1,6 @@
 import server/scenarios { kill, start }
 import ./cooperative { Cooperative, acknowledgment, appoint, body, february, with_cooperative }
+import ./summer { with_summer }
 
 with scenarios
 
@@ -56,6 +57,40 @@ test "an approval needs a chain for the whole span, and the offset that it gives
     expect coop.approve(coop.open_case(north, through: "2028-01-01"), "-2").text_at("error")
       == "no_chain"
     expect coop.approve(coop.open_case(north), "-2.01").text_at("error") == "different_offset"
+  })
+}
+
+test "an agronomist who names the uncertainty is refused if the evidence gives another" {
+  with_summer((coop, summer) => {
+    _ = coop.compare((summer.reference, "22"), (summer.north, "24"), "2026-06-11", "40")
+    path = coop.open_case(summer.north, "2026-06-01", "2026-06-30")
+    expect coop.withdraw(summer.comparison).status() == 200
+
+    for wrong in ["0.7", "40.19", "40.21", "0", "200"] {
+      refused = coop.ada.post("{path}/approve", body("'offset':-2,'uncertainty':{wrong}"))
+      expect refused.status() == 409 and refused.text_at("error") == "different_uncertainty"
+    }
+
+    expect coop.ada.get(path).text_at("status") == "open"
+    expect coop.ada.post("{path}/approve", `{"offset":-3,"uncertainty":0.7}`).text_at("error")
+      == "different_offset"
+    expect coop.ada.post("{path}/approve", `{"offset":-2,"uncertainty":40.2}`)
+        .json_at("approval.uncertainty")
+      == "40.20"
+  })
+}
+
+test "an approval's other refusals come before the one for its uncertainty" {
+  with_summer((coop, summer) => {
+    _ = coop.compare((summer.reference, "22"), (summer.north, "30"), "2026-06-11")
+    for (path, code) in [
+      (summer.approved, "already_decided"),
+      (coop.open_case(summer.north, "2026-05-01", "2026-05-31"), "no_chain"),
+      (coop.open_case(summer.north, "2026-06-01", "2026-06-30"), "contradicted"),
+    ] {
+      expect coop.ada.post("{path}/approve", `{"offset":-2,"uncertainty":9}`).text_at("error")
+        == code
+    }
   })
 }
 

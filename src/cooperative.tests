@@ -65,9 +65,15 @@ pub fn body(members: Str) -> Text { "\{{members.replace("'", "\"")}}" }
 
 pub const february = "from=2027-02-01&through=2027-02-28"
 
-// Certifies the probe to within 0.2, from the start of 2027.
-pub fn Cooperative.calibrate(self, probe: Str, offset: Str, through: Str = "2027-12-31") -> Reply {
-  valid = body("'from':'2027-01-01','through':'{through}'")
+// Certifies the probe to within 0.2.
+pub fn Cooperative.calibrate(
+  self,
+  probe: Str,
+  offset: Str,
+  through: Str = "2027-12-31",
+  from: Str = "2027-01-01",
+) -> Reply {
+  valid = body("'from':'{from}','through':'{through}'")
   finding = "'offset':{offset},'uncertainty':0.2"
   @tom.post(
     "/calibrations",
@@ -75,15 +81,16 @@ pub fn Cooperative.calibrate(self, probe: Str, offset: Str, through: Str = "2027
   )
 }
 
-// Takes each probe with its reading. The comparison is good to within 0.5.
+// Takes each probe with its reading.
 pub fn Cooperative.compare(
   self,
   first: (Str, Str),
   second: (Str, Str),
   date: Str = "2027-02-10",
+  uncertainty: Str = "0.5",
 ) -> Reply {
   sides = "'first':{side(first)},'second':{side(second)}"
-  @tom.post("/comparisons", body("'date':'{date}',{sides},'uncertainty':0.5"))
+  @tom.post("/comparisons", body("'date':'{date}',{sides},'uncertainty':{uncertainty}"))
 }
 
 fn side(pair: (Str, Str)) -> Text { body("'probe':'{pair.0}','reading':{pair.1}") }
