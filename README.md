@@ -77,12 +77,17 @@ of its ends. *Staff* are technicians and agronomists. A farmer sees only their o
 | `GET /cases?probe&status`, `/cases/:id` | staff, farmer | Shows cases. For one case, staff also get its approved `chain`, and today's verdict as `review` |
 | `POST /cases/:id/approve` | agronomist | Applies the `offset`, or gets 409 `no_chain`, `contradicted` or `different_offset`. If `uncertainty` is sent too and isn't the proposal's, it gets 409 `different_uncertainty` |
 | `POST /cases/:id/reject` | agronomist | Ends an open case, with a `reason` |
+| `POST /cases/:id/revoke` | agronomist | Takes an approval back, with a `reason`, or gets 409 `not_approved` or `already_revoked` |
 | `POST /cases/:id/acknowledge` | its farmer | Closes a case, given exactly the listed `days` |
 | `GET /healthz` | anyone | Says that the server is up |
 
 A case is `open`, `rejected`, `awaiting_farmer` or `closed`. A list that has a `next` takes it as
 `?cursor=`, and a `limit` of up to 1,000. An error is `{"error": code, "message": text}`. A body may
 be 64 KiB, which is about 1,200 readings, and an acknowledgment may be 2 MB.
+
+Revoking replies 201 with a new case. That has `revokes`, the old case's id, and `revocation`, with
+its `reason`, `changed_days` and `signed`. If it lists any days, it waits for the farmer as an
+approval does. The old case stays as it was, and gains `revoked_by`.
 
 ## Limits
 

@@ -4,7 +4,7 @@ import ./advice { ChangedDay }
 import ./case { Case }
 import ./links { Link }
 import ./measures { Percent, Span }
-import ./records { Remark, Signature }
+import ./records { Explanation, Remark, Signature }
 import ./review { Review }
 
 pub type Stage = open | rejected | awaiting_farmer | closed
@@ -15,6 +15,7 @@ pub fn Stage.of(shown: Case) -> Stage {
     :rejected(_) => :rejected
     :awaiting_farmer(_) => :awaiting_farmer
     :closed(_, _) => :closed
+    :revocation(_, _) => if shown.awaited_days() is none { :closed } else { :awaiting_farmer }
   }
 }
 
@@ -25,6 +26,8 @@ pub data ApprovalView {
   signed: Signature,
 }
 
+pub data RevocationView { reason: Explanation, changed_days: List<ChangedDay>, signed: Signature }
+
 pub data CaseView {
   id: Text,
   probe: Text,
@@ -33,6 +36,9 @@ pub data CaseView {
   opened: Signature,
   rejected: Remark?,
   approval: ApprovalView?,
+  revoked_by: Text?,
+  revokes: Text?,
+  revocation: RevocationView?,
   acknowledged: Signature?,
   // These two name other farmers' probes, so they're only filled in for staff.
   chain: List<Link>? = none,
@@ -64,6 +70,16 @@ pub fn CaseView.of(id: Str, shown: Case) -> CaseView {
       changed_days: approval.changed_days,
       signed: approval.signed,
     }),
-    acknowledged: if shown.status is :closed(_, acknowledged) { acknowledged } else { none },
+    revoked_by: shown.revoked_by,
+    revokes: shown.revocation()?.revokes,
+    revocation: shown.revocation().map(revocation => RevocationView {
+      reason: revocation.reason,
+      changed_days: revocation.changed_days,
+      signed: revocation.signed,
+    }),
+    acknowledged: match shown.status {
+      :closed(_, acknowledged) | :revocation(_, acknowledged) => acknowledged
+      else => none
+    },
   }
 }

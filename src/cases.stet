@@ -6,7 +6,7 @@ import server/http { Created, Reply, Request, Response, SignedIn }
 import server/verbs { Verbs }
 import ./access
 import ./api { Dates, Page, Paging, Reason }
-import ./case { Approval, Case }
+import ./case { Approval, Case, Revocation }
 import ./case_view { CaseView, Stage }
 import ./chains { Proposal }
 import ./measures { Percent }
@@ -19,6 +19,7 @@ pub fn add_routes(edit router: http.Router<Text>) {
   router.write("POST /cases", open)
   router.write("POST /cases/:id/approve", approve)
   router.write("POST /cases/:id/reject", reject)
+  router.write("POST /cases/:id/revoke", revoke)
 
   // The body lists every changed day, and this is room for centuries of them.
   router.with(http.Options { max_body: 2_000_000 }, group => {
@@ -145,6 +146,37 @@ fn refuse_if_decided(found: Case) {
   }
 }
 
+// This doesn't look at the evidence, since an offset may be wrong for the very lack of it.
+fn revoke(caller: SignedIn<Text>, request: Request, id: Str, given: Reason) -> Response {
+  database.write(request, caller, (state, tx) => {
+    var found = access.find_case(state, access.permit(state, tx.user_id, :decide), id)
+    if found.approval() is none {
+      fail error.conflict("the case has no approval to revoke", code: "not_approved")
+    }
+
+    if found.revoked_by is not none {
+      fail error.conflict("its approval has already been revoked", code: "already_revoked")
+    }
+
+    (new_id, signed) = (tx.new_id(), signature(tx))
+    changed_days = state.days_changed_by_revoking(found)
+    revocation = Revocation { revokes: id, reason: given.reason, changed_days, signed }
+    opened = Case {
+      probe: found.probe,
+      span: found.span,
+      opened: signed,
+      status: :revocation(revocation, none),
+      revoked_by: none,
+    }
+
+    state.cases.insert(new_id, opened)
+
+    found.revoked_by = new_id
+    state.cases.put(id, found)
+    Created(CaseView.of(new_id, opened)).respond()
+  })
+}
+
 data Acknowledgment is Json { days: List<Date> }
 
 fn acknowledge(
@@ -155,14 +187,14 @@ fn acknowledge(
 ) -> Response {
   database.write(request, caller, (state, tx) => {
     var found = access.find_case(state, access.permit(state, tx.user_id, :acknowledge), id)
-    :awaiting_farmer(approval) = found.status
+    listed = found.awaited_days()
       else fail error.conflict("the case isn't waiting for you", code: "not_awaiting_farmer")
 
-    if Set.of(sent.days) != Set.of(approval.changed_days.map(day => day.date)) {
+    if Set.of(sent.days) != Set.of(listed.map(day => day.date)) {
       fail error.conflict("those aren't the days that the case lists", code: "different_days")
     }
 
-    found.status = :closed(approval, signature(tx))
+    found.acknowledge(signature(tx))
     state.cases.put(id, found)
     http.json_of(200, CaseView.of(id, found))
   })

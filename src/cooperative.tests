@@ -122,6 +122,10 @@ pub fn Cooperative.approve(self, case_path: Str, offset: Str) -> Reply {
   @ada.post("{case_path}/approve", body("'offset':{offset}"))
 }
 
+pub fn Cooperative.revoke(self, case_path: Str) -> Reply {
+  @ada.post("{case_path}/revoke", `{"reason":"wrong certificate"}`)
+}
+
 pub fn acknowledgment(days: [Str]) -> Text {
   body("'days':[{days.map(day => "'{day}'").join(",")}]")
 }

@@ -19,6 +19,25 @@ pub fn State.days_changed_by(self, found: Case, offset: Percent) -> List<Changed
   advice.changed_days(@days(found.probe, found.span), offset, irrigation.threshold)
 }
 
+// The days whose advice would change if this case's approval were revoked.
+pub fn State.days_changed_by_revoking(self, found: Case) -> List<ChangedDay> {
+  approval = found.approval() else panic("only an approval is revoked")
+  irrigation = @probe_of(found).irrigation else return []
+  replaced = @spans_approved_after(found.probe, approval.sequence)
+  applied = @days(found.probe, found.span)
+    .filter(day => not replaced.any(span => span.from <= day.date <= span.through))
+  advice.changed_days(applied, 0, irrigation.threshold)
+}
+
+fn State.spans_approved_after(self, probe: Str, sequence: Str) -> List<Span> {
+  @cases
+    .all_by(it => it.approved)
+    .under(probe)
+    .after((probe, sequence))
+    .values()
+    .map(row => row.span)
+}
+
 fn State.driest(self, probe: Str, span: Span) -> Map<Date, Moisture> {
   claim every key: ReadingKey {
     if has_reading(@readings, probe, span, key) { result.has(key.1) }
@@ -75,7 +94,8 @@ fn State.driest(self, probe: Str, span: Span) -> Map<Date, Moisture> {
 // What the keys of one day's readings begin with.
 fn whole_day(probe: Str, date: Date) -> store.Prefix<ReadingKey> { (probe, date) }
 
-// The probe's approved cases, oldest first.
+// The probe's approved cases, oldest first. A revoked one stays, so that what it replaced doesn't
+// come back.
 fn State.corrections(self, probe: Str) -> List<Case> {
   claim every date: Date {
     is_current_offset(offset_on(result, date), @cases, probe, date)
@@ -108,6 +128,7 @@ fn State.corrections(self, probe: Str) -> List<Case> {
 
 fn offset_on(corrections: [Case], date: Date) -> Percent {
   latest = corrections.last_where(each => each.span.from <= date <= each.span.through) else return 0
+  if latest.revoked_by is not none { return 0 }
   latest.approval()?.proposal.offset else panic("only approved cases are in the index")
 }
 
@@ -154,11 +175,12 @@ spec fn is_driest(value: Moisture, readings: Readings, probe: Str, date: Date) -
     }
 }
 
-// A day has the offset of the latest approval that covers it, or 0 if none does.
+// A day has the offset of the latest approval that covers it, or 0 if none does or that one has
+// been revoked.
 spec fn is_current_offset(offset: Percent, cases: Cases, probe: Str, date: Date) -> Bool {
   (offset == 0 and every id: Text { covering(cases, id, probe, date) is none }) or any id: Text {
     covering(cases, id, probe, date) is some(latest)
-      and latest.proposal.offset == offset
+      and offset == (if cases.row(id)?.revoked_by is none { latest.proposal.offset } else { 0 })
       and every other_id: Text {
         if covering(cases, other_id, probe, date) is some(other) {
           other.sequence <= latest.sequence
@@ -167,12 +189,12 @@ spec fn is_current_offset(offset: Percent, cases: Cases, probe: Str, date: Date)
   }
 }
 
-// This case's approval, if it corrects that probe on that day.
+// This case's approval, if it's for that probe on that day. It may have been revoked.
 spec fn covering(cases: Cases, id: Str, probe: Str, date: Date) -> Approval? {
   row = try cases.row(id)
   if row.probe != probe or not row.span.has(date) { return none }
   match row.status {
-    :open | :rejected(_) => none
+    :open | :rejected(_) | :revocation(_, _) => none
     :awaiting_farmer(approval) | :closed(approval, _) => approval
   }
 }

@@ -133,6 +133,7 @@ fn set_up_farmer(name: Str) -> Customer {
       "POST /cases",
       "/cases/:id/approve",
       "/cases/:id/reject",
+      "/cases/:id/revoke",
     ],
     leavers: [(spare, spare.new_request("POST", "/logout", ""))],
   }

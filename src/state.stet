@@ -122,7 +122,7 @@ pub State is saved_state.Stored {
 
     cases_move_forward = cases.all_changes(before.cases, (_, was, now) => match (was, now) {
       (_, none) => false
-      (none, some(later)) => later.status is :open and probes.has(later.probe)
+      (none, some(later)) => later.is_at_start() and probes.has(later.probe)
       (some(earlier), some(later)) => later.follows(earlier)
     })
 
@@ -141,8 +141,10 @@ pub State is saved_state.Stored {
     kept_rightly_signed = tx.keeps_rule("a decision names who made it", rightly_signed)
     proved require kept_rightly_signed
 
-    rightly_closed = cases.all_changes(before.cases, (_, _, now) => {
-      now is not some(later) or before.has_needed_acknowledgment(later, tx.user_id)
+    rightly_closed = cases.all_changes(before.cases, (_, was, now) => {
+      now is not some(later)
+        or was?.status == later.status
+        or before.has_needed_acknowledgment(later, tx.user_id)
     })
 
     kept_rightly_closed =
@@ -216,7 +218,11 @@ fn is_withdrawal(earlier: Measurement, later: Measurement) -> Bool {
 }
 
 fn State.has_needed_acknowledgment(self, saved: Case, user_id: Str) -> Bool {
-  :closed(approval, acknowledged) = saved.status else return true
-  approval.changed_days.is_empty()
-    or (acknowledged?.by == user_id and @probes.get(saved.probe)?.irrigation?.farmer == user_id)
+  is_its_farmer = @probes.get(saved.probe)?.irrigation?.farmer == user_id
+  match saved.status {
+    :closed(approval, acknowledged) =>
+      approval.changed_days.is_empty() or (acknowledged?.by == user_id and is_its_farmer)
+    :revocation(_, some(acknowledged)) => acknowledged.by == user_id and is_its_farmer
+    else => true
+  }
 }
