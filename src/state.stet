@@ -167,6 +167,29 @@ pub State is saved_state.Stored {
 
     tx.guard_rule("a new approval is its probe's latest", approvals_are_latest)
 
+    rightly_revoked = cases.all_changes(before.cases, (_, was, now) => {
+      was is not none
+        or now is not some(added)
+        or added.revocation() is none
+        or (by_agronomist and added.was_decided_by(tx.user_id))
+    })
+
+    kept_rightly_revoked =
+      tx.keeps_rule("only an agronomist revokes, in their own name", rightly_revoked)
+    proved require kept_rightly_revoked
+
+    // No offset is taken back without a case to tell the farmer, and no such case leaves it in use.
+    revocations_are_paired = cases.all_changes(before.cases, (id, was, now) => match (was, now) {
+      (_, none) => true
+      (none, some(added)) => takes_effect(before.cases, cases, id, added)
+      (some(earlier), some(later)) =>
+        later.revoked_by == earlier.revoked_by or has_new_revocation(before.cases, cases, id, later)
+    })
+
+    kept_revocations_are_paired =
+      tx.keeps_rule("a revocation and its approval name each other", revocations_are_paired)
+    proved require kept_revocations_are_paired
+
     // These two are only proved, since testing them here would double the work of an approval.
     if not tx.skips_proof {
       proved require every id: Text {
@@ -211,6 +234,23 @@ spec fn newly_approved(before: State, after: State, id: Str) -> Case? {
   saved = try after.cases.row(id)
   was_approved = before.cases.row(id) is some(earlier) and earlier.approval() is not none
   if saved.approval() is none or was_approved { none } else { saved }
+}
+
+// If this new case is a revocation, whether the same change revokes the case that it names.
+fn takes_effect(before: Cases, after: Cases, id: Str, added: Case) -> Bool {
+  revocation = added.revocation() else return true
+  before.get(revocation.revokes) is some(standing)
+    and standing.revoked_by is none
+    and standing.probe == added.probe
+    and standing.span == added.span
+    and after.get(revocation.revokes)?.revoked_by == id
+}
+
+fn has_new_revocation(before: Cases, after: Cases, id: Str, revoked: Case) -> Bool {
+  revoked.revoked_by is some(new_id)
+    and not before.has(new_id)
+    and after.get(new_id) is some(added)
+    and added.revocation()?.revokes == id
 }
 
 fn is_withdrawal(earlier: Measurement, later: Measurement) -> Bool {

@@ -1,7 +1,7 @@
 // These tests break each rule in `State.rules` on purpose. The routes never do, so nothing else
 // would notice if a rule were weakened or removed.
 import ./advice { ChangedDay }
-import ./case { Approval, Status }
+import ./case { Approval, Revocation, Status }
 import ./chains { Proposal }
 import ./measures { Difference }
 import ./records { Calibration, Comparison, Irrigation, Remark, Side }
@@ -232,4 +232,96 @@ test "a case can't start out approved, or change its probe, its span or its offs
 
   expect broken_rule(waiting, "fay", state => state.cases.put("new", closed)) == rule
   expect rule_against(with_case(closed.status), "fay", :closed(doubled, signed("fay"))) == rule
+}
+
+const taken_back = Revocation {
+  revokes: "c",
+  reason: "typo",
+  changed_days: [ChangedDay { date: year.from, was: :hold, now: :irrigate }],
+  signed: signed("ada"),
+}
+
+fn revocation_case(revocation: Revocation = taken_back, acknowledged: Signature? = none) -> Case {
+  Case {
+    probe: "north",
+    span: year,
+    opened: revocation.signed,
+    status: :revocation(revocation, acknowledged),
+  }
+}
+
+fn mark(edit state: State, revoked_by: Text?) {
+  _ = state.cases.update("c", row => { row.revoked_by = revoked_by })
+}
+
+fn revoke(edit state: State, added: Case = revocation_case(), id: Str = "r") {
+  state.cases.put(id, added)
+  mark(edit state, id)
+}
+
+const settled = Status.closed(sound, signed("fay"))
+
+fn with_revocation() -> State {
+  var state = with_case(settled)
+  revoke(edit state)
+  state
+}
+
+test "only an agronomist revokes, in their own name" {
+  rule = "only an agronomist revokes, in their own name"
+  before = with_case(each(settled, :awaiting_farmer(sound)))
+  expect broken_rule(before, "ada", state => revoke(edit state)) is none
+
+  toms = revocation_case(Revocation { ..taken_back, signed: signed("tom") })
+  expect broken_rule(before, each("tom", "ada"), state => revoke(edit state, toms)) == rule
+}
+
+test "a revocation and its approval name each other, and have the same probe and span" {
+  rule = "a revocation and its approval name each other"
+  var before = with_case(settled)
+  before.probes.put("south", Probe { name: "south", irrigation: none })
+  expect broken_rule(before, "ada", state => mark(edit state, "r")) == rule
+  expect broken_rule(before, "ada", state => state.cases.put("r", revocation_case())) == rule
+  for bad in [
+    revocation_case(Revocation { ..taken_back, revokes: "another" }),
+    Case { ..revocation_case(), probe: "south" },
+    Case { ..revocation_case(), span: Span { from: year.from, through: year.from } },
+    Case { ..revocation_case(), status: :open },
+  ] {
+    expect broken_rule(before, "ada", state => revoke(edit state, bad)) == rule
+  }
+}
+
+test "only an approval is revoked, once and for good, and it stays as it was" {
+  rule = "a case only moves forward"
+  rejected = Status.rejected(Remark { reason: "no", signed: signed("ada") })
+  for status in [Status.open, rejected, revocation_case().status] {
+    expect broken_rule(with_case(status), "ada", state => revoke(edit state)) == rule
+  }
+
+  expect rule_against(with_case(:open), "ada", revocation_case().status) == rule
+  expect broken_rule(with_revocation(), "ada", state => mark(edit state, none)) == rule
+  expect broken_rule(with_revocation(), "ada", state => revoke(edit state, id: "again")) == rule
+  expect broken_rule(with_case(settled), "ada", state => {
+    set_status(edit state, :closed(Approval { ..sound, signed: signed("tom") }, signed("fay")))
+    revoke(edit state)
+  }) == rule
+}
+
+fn rule_against_saving(user_id: Str, revocation: Case) -> Text? {
+  broken_rule(with_revocation(), user_id, state => state.cases.put("r", revocation))
+}
+
+test "only the farmer's own acknowledgment closes a revocation that changed advice" {
+  rule = "changed advice is acknowledged by its farmer"
+  by_fay = revocation_case(acknowledged: signed("fay"))
+  expect rule_against_saving("fay", by_fay) is none
+  expect rule_against_saving("ada", by_fay) == rule
+  expect rule_against_saving(each("ada", "fay"), revocation_case(acknowledged: signed("ada")))
+    == rule
+
+  emptied = revocation_case(Revocation { ..taken_back, changed_days: [] })
+  expect rule_against_saving("ada", emptied) == "a case only moves forward"
+  expect broken_rule(with_case(settled), "ada", state => revoke(edit state, by_fay))
+    == "a case only moves forward"
 }
