@@ -101,6 +101,9 @@ test "nothing that happens to Gus's probe changes a reply to Fay" {
       == 200
     expect_same(before, transcript(fay, north, orchard))
 
+    revocation = Field { ..orchard, case_id: coop.revoke(path).text_at("id") }
+    for hidden in [orchard, revocation] { expect_same(before, transcript(fay, north, hidden)) }
+
     // Only staff may learn that his probe contradicts her case.
     _ = coop.compare((north.probe, "24"), (orchard.probe, "40"))
     expect coop.ada.get("/cases/{north.case_id}").text_at("review.verdict") == "contradicted"

@@ -1,4 +1,4 @@
-import server/scenarios { kill, start }
+import server/scenarios { TestClient, kill, start }
 import ./cooperative { Cooperative, acknowledgment, appoint, body, february, with_cooperative }
 import ./summer { with_summer }
 
@@ -179,10 +179,22 @@ type DayOfMonth = Int where 1 <= it <= 4
 type Value = Int where 18 <= it <= 22
 type Offset = Int where -2 <= it <= 2
 type Values = List<(DayOfMonth, Value)> where it.size <= 4
-data Round { readings: Values, ends: [DayOfMonth; 2], offset: Offset, restarts: Bool }
+
+// Each picks one of the approvals that haven't been revoked yet.
+type Picks = List<u8> where it.size <= 2
+
+data Round {
+  readings: Values,
+  ends: [DayOfMonth; 2],
+  offset: Offset,
+  revokes: Picks,
+  restarts: Bool,
+}
+
 type Rounds = List<Round> where it.size <= 5
 
-data ModelDay { date: Text, values: List<Int> = [], offset: Int = 0 }
+// `source` is the path of the case that gave the day its offset.
+data ModelDay { date: Text, values: List<Int> = [], offset: Int = 0, source: Text? = none }
 
 fn ModelDay.advice(self) -> Text? {
   if @values.is_empty() { return none }
@@ -198,10 +210,33 @@ fn correct(coop: Cooperative, probe: Str, from: Str, through: Str, offset: Offse
   path
 }
 
+// Checks what Fay is shown of a case that took the calendar from `before` to `after`.
+fn expect_shown(fay: TestClient, path: Str, decision: Str, before: [ModelDay], after: [ModelDay]) {
+  var changes = List<Text>()
+  for at, day in after {
+    if (before[at].advice(), day.advice()) is (some(was), some(now)) and was != now {
+      changes.push(body("'date':'{day.date}','was':'{was}','now':'{now}'"))
+    }
+  }
+
+  shown = fay.get(path)
+  expect shown.json_at("{decision}.changed_days") == "[{changes.join(",")}]"
+  expect shown.text_at("status") == if changes.is_empty() { "closed" } else { "awaiting_farmer" }
+
+  advised = fay.get("/probes/{shown.text_at("probe")}/advice?{february}")
+  read_days = after.filter(day => not day.values.is_empty())
+  expect advised.int_at("items.size") == read_days.size
+  for at, day in read_days {
+    expect advised.text_at("items.{at}.advice") == day.advice()
+    expect advised.json_at("items.{at}.offset") == "{day.offset}.00"
+  }
+}
+
 test "the advice and the days that Fay is shown agree with a plain calendar" (rounds: Rounds) {
   with_cooperative(coop => {
     (north, fay) = (coop.field_probe("north"), coop.fay.client)
     var model = List.filled_by(4, at => ModelDay { date: "2027-02-0{at + 1}" })
+    var standing = List<Text>()
     for round in rounds {
       for (number, value) in round.readings {
         edit day = model[number - 1]
@@ -212,30 +247,31 @@ test "the advice and the days that Fay is shown agree with a plain calendar" (ro
 
       (first, last) = (min(round.ends[0], round.ends[1]) - 1, max(round.ends[0], round.ends[1]) - 1)
       path = correct(coop, north, model[first].date, model[last].date, round.offset)
+      standing.push(path)
       if round.restarts {
         kill()
         start([])
       }
 
-      var changes = List<Text>()
+      before_approval = copy model
       for edit day in model[first..=last] {
-        before = day.advice()
         day.offset = round.offset
-        if (before, day.advice()) is (some(was), some(now)) and was != now {
-          changes.push(body("'date':'{day.date}','was':'{was}','now':'{now}'"))
-        }
+        day.source = path
       }
 
-      shown = fay.get(path)
-      expect shown.json_at("approval.changed_days") == "[{changes.join(",")}]"
-      expect shown.text_at("status")
-        == if changes.is_empty() { "closed" } else { "awaiting_farmer" }
+      expect_shown(fay, path, "approval", before_approval, model)
 
-      advised = fay.get("/probes/{north}/advice?{february}")
-      expect List.filled_by(
-        advised.int_at("items.size"),
-        at => advised.text_at("items.{at}.advice"),
-      ) == model.filter_map(day => day.advice())
+      for pick in round.revokes {
+        if standing.is_empty() { break }
+        revoked = standing.remove(Int(pick) % standing.size)
+        revocation = "/cases/" + coop.revoke(revoked).text_at("id")
+        before_revocation = copy model
+        for edit day in model {
+          if day.source == revoked { day.offset = 0 }
+        }
+
+        expect_shown(fay, revocation, "revocation", before_revocation, model)
+      }
     }
   })
 }

@@ -89,6 +89,55 @@ test "whatever fails, the advice changes only together with the case that tells 
   })
 }
 
+test "of two revocations at once, only one counts, and an acknowledgment beside them is kept" {
+  with_cooperative(coop => {
+    (_, path) = case_that_changes_advice(coop, "north")
+    expect coop.approve(path, "-2").status() == 200
+    statuses = simulate(only: [], () => tasks.map_index(3, i => {
+      if i < 2 { return coop.revoke(path).status() }
+      coop.fay.client.post("{path}/acknowledge", acknowledgment(["2027-02-02"])).status()
+    }))
+
+    expect statuses.sorted() == [200, 201, 409]
+    listed = coop.ada.get("/cases")
+    expect listed.int_at("items.size") == 2 and listed.text_at("items.0.status") == "closed"
+    expect listed.text_at("items.0.revoked_by") == listed.text_at("items.1.id")
+  })
+}
+
+test "a revocation that races a new approval leaves that in use, and both list their days" {
+  with_cooperative(coop => {
+    (north, first) = case_that_changes_advice(coop, "north")
+    expect coop.approve(first, "-2").status() == 200
+    second = coop.open_case(north)
+    stages = simulate(only: [], () => tasks.map_index(2, i => {
+      reply = if i == 0 { coop.revoke(first) } else { coop.approve(second, "-2") }
+      reply.text_at("status")
+    }))
+
+    // Either the advice changed and then changed back, or it never changed.
+    expect stages[0] == stages[1]
+    expect coop.ada.get("/probes/{north}/advice?{february}").json_at("items.0.offset") == "-2.00"
+  })
+}
+
+test "whatever fails, an offset is taken back only together with the case that tells the farmer" {
+  with_cooperative(coop => {
+    (north, path) = case_that_changes_advice(coop, "north")
+    expect coop.approve(path, "-2").status() == 200
+    reply = simulate(() => coop.revoke(path))
+    power_loss()
+    start([])
+
+    is_revoked = coop.ada.get(path).contains("revoked_by")
+    expect coop.ada.get("/cases?status=awaiting_farmer").int_at("items.size")
+      == if is_revoked { 2 } else { 1 }
+    advised = coop.ada.get("/probes/{north}/advice?{february}").text_at("items.0.advice")
+    expect advised == if is_revoked { "hold" } else { "irrigate" }
+    if reply.end is :status(201) { expect is_revoked }
+  })
+}
+
 fn with_staff(scene: fn()) {
   with_server(() => {
     admin = logged_in("admin")
@@ -111,6 +160,8 @@ fn set_up_farmer(name: Str) -> Customer {
   (probe, path) = case_that_changes_advice(coop, name)
   _ = coop.approve(path, "-2")
   _ = coop.fay.client.post("{path}/acknowledge", acknowledgment(["2027-02-02"]))
+  _ = coop.revoke(path)
+  _ = coop.approve(coop.open_case(probe), "-2")
   _ = coop.open_case(probe)
   for part in ["readings", "advice"] {
     _ = coop.fay.client.get("/probes/{probe}/{part}?{february}")

@@ -1,5 +1,6 @@
 // Takes one large case through the built server: a chain of 1,000 probes, and ten years of days
-// whose advice changes. Tests of behavior, races and failures go in src/.
+// whose advice changes, and changes back when it's revoked. Tests of behavior, races and failures
+// go in src/.
 import exec
 import json { Json }
 import settings
@@ -30,7 +31,7 @@ fn start() -> exec.Child {
 
 data Saved is Json { id: Text }
 data Session is Json { id: Text, token: Text }
-data Case is Json { status: Text }
+data Case is Json { id: Text, status: Text }
 data Recorded is Json { added: Int }
 data Reading is Json { date: Date, time: Text, value: Int }
 data Person { id: Text, client: web.Client }
@@ -112,5 +113,14 @@ fn main() {
   acknowledgment = json.object().put("days", days).finish()
   closed = farmer.client.post_json<Case>("/cases/{id}/acknowledge", acknowledgment)
   if closed.status != "closed" { panic("the case didn't close") }
+
+  revoked =
+    agronomist.client.post_json<Case>("/cases/{id}/revoke", `{"reason":"wrong certificate"}`)
+  if revoked.status != "awaiting_farmer" { panic("the revocation didn't wait for the farmer") }
+
+  _ = exec.stop(server, :kill, 0s)
+  server = start()
+  settled = farmer.client.post_json<Case>("/cases/{revoked.id}/acknowledge", acknowledgment)
+  if settled.status != "closed" { panic("the revocation didn't close") }
   if exec.stop(server, :term, 10s) is not :exited(0) { panic("the server didn't stop cleanly") }
 }
