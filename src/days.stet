@@ -23,19 +23,21 @@ pub fn State.days_changed_by(self, found: Case, offset: Percent) -> List<Changed
 pub fn State.days_changed_by_revoking(self, found: Case) -> List<ChangedDay> {
   approval = found.approval() else panic("only an approval is revoked")
   irrigation = @probe_of(found).irrigation else return []
+
+  // This comes first, since loading the probe's approvals may take all of a request's memory.
+  days = @days(found.probe, found.span)
   replaced = @spans_approved_after(found.probe, approval.sequence)
-  applied = @days(found.probe, found.span)
-    .filter(day => not replaced.any(span => span.from <= day.date <= span.through))
+  applied = days.filter(day => not replaced.any(span => span.from <= day.date <= span.through))
   advice.changed_days(applied, 0, irrigation.threshold)
 }
 
 fn State.spans_approved_after(self, probe: Str, sequence: Str) -> List<Span> {
-  @cases
-    .all_by(it => it.approved)
-    .under(probe)
-    .after((probe, sequence))
-    .values()
-    .map(row => row.span)
+  var spans = List<Span>()
+  for row in @cases.all_by(it => it.approved).under(probe).after((probe, sequence)) {
+    spans.push(row.value().span)
+  }
+
+  spans
 }
 
 fn State.driest(self, probe: Str, span: Span) -> Map<Date, Moisture> {
