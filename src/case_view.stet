@@ -57,6 +57,20 @@ pub fn CaseView.of(id: Str, shown: Case) -> CaseView {
       and told.signed == saved.signed
   }
 
+  claim result.revoked_by == shown.revoked_by
+  claim if shown.status is :revocation(saved, acknowledged) {
+    result.revocation is some(told)
+      and told.changed_days == saved.changed_days
+      and told.signed == saved.signed
+      and result.revokes == saved.revokes
+      and result.status
+        == if saved.changed_days.size > 0 and acknowledged is none {
+          :awaiting_farmer
+        } else {
+          :closed
+        }
+  }
+
   CaseView {
     id,
     probe: shown.probe,

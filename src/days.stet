@@ -21,6 +21,8 @@ pub fn State.days_changed_by(self, found: Case, offset: Percent) -> List<Changed
 
 // The days whose advice would change if this case's approval were revoked.
 pub fn State.days_changed_by_revoking(self, found: Case) -> List<ChangedDay> {
+  claim are_revoked_days(result, @probes, @readings, @cases, found)
+
   approval = found.approval() else panic("only an approval is revoked")
   irrigation = @probe_of(found).irrigation else return []
 
@@ -28,12 +30,37 @@ pub fn State.days_changed_by_revoking(self, found: Case) -> List<ChangedDay> {
   days = @days(found.probe, found.span)
   replaced = @spans_approved_after(found.probe, approval.sequence)
   applied = days.filter(day => not replaced.any(span => span.from <= day.date <= span.through))
+  prove are_applied_days(applied, days, @cases, found)
   advice.changed_days(applied, 0, irrigation.threshold)
 }
 
 fn State.spans_approved_after(self, probe: Str, sequence: Str) -> List<Span> {
+  claim every span in result {
+    any id: Text {
+      is_approved_after(@cases, id, probe, sequence) and @cases.row(id)?.span == span
+    }
+  }
+
+  claim every id: Text {
+    if is_approved_after(@cases, id, probe, sequence) and @cases.row(id) is some(later) {
+      result.has(later.span)
+    }
+  }
+
   var spans = List<Span>()
   for row in @cases.all_by(it => it.approved).under(probe).after((probe, sequence)) {
+    invariant every span in spans {
+      any id: Text {
+        is_approved_after(@cases, id, probe, sequence) and @cases.row(id)?.span == span
+      }
+    }
+
+    invariant every id: Text {
+      if is_approved_after(@cases, id, probe, sequence) and @cases.row(id) is some(later) {
+        spans.has(later.span) or _rest.rows_left().has(id)
+      }
+    }
+
     spans.push(row.value().span)
   }
 
@@ -148,6 +175,47 @@ spec fn are_changed_days(
     are_days(days, readings, cases, probe, span)
       and advice.are_changes(listed, days, offset, irrigation.threshold)
   }
+}
+
+// The changes that an offset of 0 makes, on just the days to which this case's approval applies.
+spec fn are_revoked_days(
+  listed: [ChangedDay],
+  probes: store.Table<Text, Probe>,
+  readings: Readings,
+  cases: Cases,
+  revoked: Case,
+) -> Bool {
+  irrigation = probes.row(revoked.probe)?.irrigation else return listed.size == 0
+  any days: List<Day> {
+    are_days(days, readings, cases, revoked.probe, revoked.span) and any applied: List<Day> {
+      are_applied_days(applied, days, cases, revoked)
+        and advice.are_changes(listed, applied, 0, irrigation.threshold)
+    }
+  }
+}
+
+spec fn are_applied_days(applied: [Day], days: [Day], cases: Cases, approved: Case) -> Bool {
+  advice.are_in_order(applied)
+    and every day in applied { days.has(day) and applies_on(cases, approved, day.date) }
+    and every day in days {
+      if applies_on(cases, approved, day.date) { applied.has(day) }
+    }
+}
+
+// Whether this case's approval covers the day, and no later one does.
+spec fn applies_on(cases: Cases, approved: Case, date: Date) -> Bool {
+  approved.approval() is some(approval) and approved.span.has(date) and every id: Text {
+    if covering(cases, id, approved.probe, date) is some(other) {
+      other.sequence <= approval.sequence
+    }
+  }
+}
+
+spec fn is_approved_after(cases: Cases, id: Str, probe: Str, sequence: Str) -> Bool {
+  cases.row(id) is some(row)
+    and row.probe == probe
+    and row.approval() is some(approval)
+    and approval.sequence > sequence
 }
 
 spec fn are_days(days: [Day], readings: Readings, cases: Cases, probe: Str, span: Span) -> Bool {

@@ -190,7 +190,7 @@ pub State is saved_state.Stored {
       tx.keeps_rule("a revocation and its approval name each other", revocations_are_paired)
     proved require kept_revocations_are_paired
 
-    // These two are only proved, since testing them here would double the work of an approval.
+    // These are only proved, since testing them here would double the work of a decision.
     if not tx.skips_proof {
       proved require every id: Text {
         if newly_approved(before, after, id) is some(approved) {
@@ -205,6 +205,17 @@ pub State is saved_state.Stored {
             approval.changed_days, after.probes, after.readings, before.cases, approved.probe,
             approved.span, approval.proposal.offset,
           )
+        }
+      }
+
+      proved require every id: Text {
+        if before.cases.row(id) is none
+            and after.cases.row(id) is some(added)
+            and added.revocation() is some(revocation) {
+          before.cases.row(revocation.revokes) is some(revoked)
+            and are_revoked_days(
+              revocation.changed_days, after.probes, after.readings, before.cases, revoked,
+            )
         }
       }
     }
