@@ -5,6 +5,17 @@ part of state
 pub fn State.days(self, probe: Str, span: Span) -> List<Day> {
   claim are_days(result, @readings, @cases, probe, span)
 
+  // A revoked offset corrects nothing.
+  claim every day in result {
+    day.offset == 0 or any id: Text {
+      @cases.row(id) is some(row)
+        and row.revoked_by is none
+        and row.probe == probe
+        and row.span.has(day.date)
+        and row.approval()?.proposal.offset == day.offset
+    }
+  }
+
   corrections = @corrections(probe)
   @driest(probe, span).map((date, value) => {
     Day { date, driest: value, offset: offset_on(corrections, date) }
@@ -207,6 +218,23 @@ spec fn applies_on(cases: Cases, approved: Case, date: Date) -> Bool {
   approved.approval() is some(approval) and approved.span.has(date) and every id: Text {
     if covering(cases, id, approved.probe, date) is some(other) {
       other.sequence <= approval.sequence
+    }
+  }
+}
+
+// The days to which the revoked approval applied go to 0. Every other day, of any probe, keeps its
+// offset, so no other offset comes into use.
+spec fn zeroes_only_its_days(before: Cases, after: Cases, revoked: Case) -> Bool {
+  every probe: Text {
+    every date: Date {
+      if probe == revoked.probe and applies_on(before, revoked, date) {
+        is_current_offset(0, after, probe, date)
+      } else {
+        every offset: Percent {
+          is_current_offset(offset, after, probe, date)
+            == is_current_offset(offset, before, probe, date)
+        }
+      }
     }
   }
 }

@@ -216,6 +216,7 @@ pub State is saved_state.Stored {
             and are_revoked_days(
               revocation.changed_days, after.probes, after.readings, before.cases, revoked,
             )
+            and zeroes_only_its_days(before.cases, after.cases, revoked)
         }
       }
     }
