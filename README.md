@@ -102,6 +102,9 @@ that needs over about a second is refused with 422, and has to be split into sho
 Comparisons outside the span add nothing to that time. An approval also loads its probe's earlier
 ones, and is refused with 413 once their chains come to about a million links in all.
 
+A revocation takes about 0.12 s for each million of its probe's readings in the span. It has the same
+second to work in, which is enough for at least 6 million, and its span can't be split.
+
 ## What's proved, and what isn't
 
 The proofs trust the store. They're about requests that finish, and a server that refused everything
@@ -113,7 +116,9 @@ change as it's saved, and doesn't look back at older rows.
 - A calibration or a comparison names only registered probes. Once saved, it can only be withdrawn,
   once, by an agronomist.
 - Only an agronomist decides a case, and the decision names them and is never rewritten.
-- A case that lists changed days is closed only by its probe's farmer.
+- Only an agronomist revokes, in their own name. Only an approval is revoked, once and for good, and
+  together with a new case for its probe and span. Its approval, chain and status stay as they were.
+- A case that lists changed days, even a revocation, is closed only by its probe's farmer.
 - An approved chain runs unbroken from the laboratory to the probe, through stored measurements that
   haven't been withdrawn, with the values, uncertainties and dates that were recorded. The offset
   and its uncertainty are their sums. Its calibration covers the whole span, and the day of each
@@ -125,18 +130,24 @@ change as it's saved, and doesn't look back at older rows.
   a loop passes no probe twice. This rests on the second and third checks below.
 - An approval lists exactly the days in its span whose advice it changes, once each and in order,
   with the right `was` and `now`. That's judged by each day's driest stored reading, and the offset
-  of the latest earlier approval that covers it.
+  of the latest earlier approval that covers it, or 0 if that has been revoked.
+- A revocation sets the offset to 0 on the days that its approval covers and no later one does. Every
+  other day, of every probe, keeps its offset. It lists exactly the days whose advice that changes,
+  judged in the same way.
 
 **Proved of what a farmer reads,** trusting each handler to pass on the real caller:
 - Asking for someone else's probe, readings, advice or case gets just the refusal that a made-up id
   does, whatever is stored.
 - The reply about one probe or case depends on no row but that case, its probe and the farmer's role.
 - A case's view has the offset, uncertainty and changed days of the approval that it was made from.
+  A revocation's has its changed days, and is `awaiting_farmer` until any are acknowledged.
 - No page of probes or cases has someone else's on it.
 - This says nothing of how long a reply takes. An approved offset and its uncertainty do come from
   comparisons with other people's probes, and the farmer is meant to see those two numbers.
 
 **Proved of the arithmetic:**
+- The offset that's worked out for a day is 0, or that of an approval that covers it and hasn't been
+  revoked.
 - If each measurement is as good as it says, and the probes didn't drift during the span, no loop
   disagrees, and the true offset is within the uncertainty of any chain that passes the check below.
 - A loop that blocks a proposal is made of the span's measurements, and really does disagree. That
@@ -160,9 +171,11 @@ were wrong, the request would get 500 and save nothing.
 - That a review's work is in proportion to the span's measurements, on generated networks with long
   loops, and doesn't grow with comparisons on other dates.
 - That the advice and the changed days reach the farmer's replies. Those are compared with a plain
-  calendar, over generated readings, approvals and restarts.
+  calendar, over generated readings, approvals, revocations and restarts.
 - That a farmer's cursors and page sizes, their own readings and advice, and the refusals of writes
   and of staff's routes don't depend on another farmer's data. Every route but those for joining and
   logging in and out is asked before and after that data changes, and has to reply the same.
+- That an approval is refused if the agronomist names another offset or uncertainty, and that a
+  refused batch names the right reading.
 - Who may record what, that the farmer has to name exactly the listed days, and the other replies.
-- Requests that race, and crashes and disk faults during an approval.
+- Requests that race, and crashes and disk faults during an approval or a revocation.
