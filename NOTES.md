@@ -18,6 +18,13 @@ None.
 9. A revocation that changed my past advice lists exactly those days, and doesn't close until I have
    acknowledged them.
 10. Only an agronomist revokes, and what was approved, by whom and on what chain stays on record.
+11. The suspects are exactly the measurements that are in some remedy, so withdrawing any one of
+    them leaves one fewer to withdraw. A remedy is a smallest set of a group's measurements whose
+    withdrawal would leave no disagreeing loop in it.
+12. Trying a withdrawal shows just what really withdrawing would, and never lets an approval past a
+    loop that disagrees.
+13. Every offset still in use is listed under each measurement of its chain, with exactly the dates
+    that it corrects.
 
 ## Other rules
 ### Evidence
@@ -36,6 +43,17 @@ None.
 - Uncertainty adds up as a plain sum, which is the worst case.
 - Of several chains, the one with the least uncertainty is used. Even ties aren't averaged.
 
+### Tracking down a mistake
+- A calibration can be a suspect just as a comparison can. Ties are never broken, by uncertainty, age
+  or anything else.
+- If the search for one group's suspects is too much work, the whole reply is refused.
+- The ids in `without` are counted as they're sent, so 21 are too many even if some are repeats. A
+  blank one, as after a last comma, names no measurement.
+- `without` is looked at only after the caller's role, and a proposal's probe. Other routes ignore it.
+- A case is listed under a measurement whether or not that has been withdrawn, the farmer has
+  acknowledged, or its dates have readings. Dates that a later approval took don't come back to it,
+  even if that one is revoked.
+
 ### Approvals
 - No uncertainty is too large to approve. An agronomist who names one is refused unless it's exactly
   the proposal's, and every other refusal comes before that one.
@@ -45,7 +63,8 @@ None.
 - A case that has been replaced or revoked still waits for its farmer, and lists its days as they
   were then.
 - An offset outlasts its evidence, even if that's withdrawn or contradicted, until it's replaced or
-  revoked. Only the `review` of that one case shows that the evidence has gone, and only to staff.
+  revoked. The case's `review` shows that the evidence has gone, and the measurement's cases are the
+  offsets that still rest on it. Only staff see either.
 
 ### Revocations
 - An approval can be revoked once. That needs no chain, and no loop blocks it.
