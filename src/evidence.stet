@@ -50,6 +50,13 @@ pub fn State.evidence(self, span: Span) -> List<Link> {
   found
 }
 
+// What the evidence would be if these measurements had been withdrawn.
+pub fn State.evidence_without(self, span: Span, ids: [Str]) -> List<Link> {
+  var found = @evidence(span)
+  found.retain(link => not ids.has(link.measurement))
+  found
+}
+
 fn as_evidence(id: Str, stored: Measurement, span: Span) -> Link? {
   if stored.withdrawn is not none or not stored.finding.dates().overlaps(span) { return none }
   Link.of(id, stored.finding)
