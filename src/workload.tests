@@ -4,8 +4,10 @@ import random
 import tasks
 import time { Date }
 import ./links { Link, laboratory }
-import ./measures { Span }
+import ./measures { Percent, Span }
+import ./meshes
 import ./records { Calibration, Comparison, Finding, Measurement, Side, Signature }
+import ./remedies
 import ./review
 import ./samples { day, days, measured, span }
 import ./state { State }
@@ -118,5 +120,35 @@ test "a review's work is in proportion to its evidence, however long the loops a
   with_cpu_limit(10us * evidence.size, () => {
     is_supported = review.assess(evidence, "0.{row_length - 1}", span) is :supported(_)
     expect is_supported == review.contradictions(evidence).is_empty()
+  })
+}
+
+// In hundredths. A small slip shows on few loops, so it has many remedies, and a large one on all.
+type SmallSlip = Int where 100 <= it <= 400
+type LargeSlip = Int where -5_000 <= it <= 5_000
+type Slip = small(SmallSlip) | large(LargeSlip)
+
+test "an ordinary season's suspects take a small part of the time that they're allowed" (
+  slips: [Slip; 3],
+  is_noisy: Bool,
+  seed: u64,
+) {
+  var rng = random.new(seed), evidence = List<Link>()
+  for number in 0..500 {
+    first = rng.below(200)
+    second = (first + 1 + rng.below(199)) % 200
+    miss: Int = match slips.get(number) {
+      some(:small(slip)) => slip
+      some(:large(slip)) => slip
+      none => if is_noisy { rng.below(101) - 50 } else { 0 }
+    }
+
+    link = measured("{first}", "{second}", Percent.units(miss), 0.5)
+    evidence.push(Link { ..link, measurement: "{number}" })
+  }
+
+  rng.shuffle(edit evidence)
+  with_cpu_limit(100ms, () => {
+    for mesh in meshes.split(evidence) { expect remedies.diagnose(mesh).fewest is not none }
   })
 }
