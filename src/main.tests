@@ -181,6 +181,7 @@ fn set_up_farmer(name: Str) -> Customer {
       "/comparisons",
       "/measurements/*",
       "/contradictions",
+      "/suspects",
       "POST /cases",
       "/cases/:id/approve",
       "/cases/:id/reject",

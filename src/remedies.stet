@@ -48,6 +48,8 @@ fn Search.complete(edit self, mesh: [Link], withdrawn: [Text], more: Int) -> Lis
   at = @unbroken_loop(mesh, withdrawn) else return [copy withdrawn]
   var found = List<Remedy>()
   if more == 0 { return found }
+
+  // allow(may-not-terminate): `more` counts down from `max_size`.
   for id in @bad_loops[at].keys() { found.append(@complete(mesh, withdrawn + [id], more - 1)) }
   found
 }

@@ -7,7 +7,8 @@ with scenarios
 
 // Every route that takes `without`.
 fn trial_paths(plot: Plot) -> List<Text> {
-  ["/contradictions?{june_to_august}"] + plot.probes.keys().map(initial => plot.proposal(initial))
+  ["/contradictions?{june_to_august}", "/suspects?{june_to_august}"]
+    + plot.probes.keys().map(initial => plot.proposal(initial))
 }
 
 fn verdict(reply: Reply) -> Text {
