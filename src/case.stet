@@ -48,6 +48,12 @@ pub fn Case.approval(self) -> read Approval? {
   }
 }
 
+// Whether its approved chain has this measurement.
+pub fn Case.rests_on(self, measurement: Str) -> Bool {
+  @approval() is some(approval)
+    and approval.proposal.chain.any(link => link.measurement == measurement)
+}
+
 pub fn Case.revocation(self) -> read Revocation? {
   :revocation(revocation, _) = @status else return none
   revocation

@@ -43,6 +43,8 @@ pub data CaseView {
   // These two name other farmers' probes, so they're only filled in for staff.
   chain: List<Link>? = none,
   review: Review? = none,
+  // The dates that its offset still corrects. It's only filled in for a measurement's cases.
+  applies: List<Span>? = none,
 }
 
 pub CaseView is Json

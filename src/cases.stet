@@ -16,6 +16,7 @@ import ./state { database, signature, State }
 pub fn add_routes(edit router: http.Router<Text>) {
   router.read("GET /cases", list)
   router.read("GET /cases/:id", show)
+  router.read("GET /measurements/:id/cases", list_resting)
   router.write("POST /cases", open)
   router.write("POST /cases/:id/approve", approve)
   router.write("POST /cases/:id/reject", reject)
@@ -75,6 +76,31 @@ pub fn case_for(state: State, user_id: Str, id: Str) -> CaseView {
   }
 
   view
+}
+
+fn list_resting(
+  caller: SignedIn<Text>,
+  request: Request,
+  id: Str,
+  paging: Paging,
+) -> Page<CaseView> {
+  database.read(request, state => {
+    _ = access.permit(state, caller.id, :see_everything)
+    if not state.measurements.has(id) { fail error.not_found() }
+
+    // An index of every chain's links would slow each approval, for a question that's seldom asked.
+    api.page(state.cases.all().page(paging.cursor, paging.limit, (case_id, found) => {
+      view_if_resting(state, id, case_id, found)
+    }))
+  })
+}
+
+// It's none unless the case's offset is still in use, and came from this measurement.
+fn view_if_resting(state: State, measurement: Str, id: Str, found: Case) -> CaseView? {
+  if not found.rests_on(measurement) { return none }
+  applies = state.dates_corrected_by(found)
+  if applies.is_empty() { return none }
+  CaseView { ..CaseView.of(id, found), applies }
 }
 
 data NewCase is Json { probe: Text, span: Dates }

@@ -232,11 +232,24 @@ fn expect_shown(fay: TestClient, path: Str, decision: Str, before: [ModelDay], a
   }
 }
 
+// Checks that the certificate of each case in `approved` lists just the days that it corrects.
+fn expect_resting(ada: TestClient, approved: [Text], calendar: [ModelDay]) {
+  for path in approved {
+    runs = calendar.chunks_by(day => day.source == path).filter(run => run[0].source == path)
+    spans = runs.map(run => body("'from':'{run[0].date}','through':'{run[run.size - 1].date}'"))
+    listed = ada.get("/measurements/{ada.get(path).text_at("chain.0.measurement")}/cases")
+    expect listed.int_at("items.size") == if spans.is_empty() { 0 } else { 1 }
+    if not spans.is_empty() {
+      expect listed.json_at("items.0.applies") == "[{spans.join(",")}]"
+    }
+  }
+}
+
 test "the advice and the days that Fay is shown agree with a plain calendar" (rounds: Rounds) {
   with_cooperative(coop => {
     (north, fay) = (coop.field_probe("north"), coop.fay.client)
     var model = List.filled_by(4, at => ModelDay { date: "2027-02-0{at + 1}" })
-    var standing = List<Text>()
+    var approved = List<Text>(), standing = List<Text>()
     for round in rounds {
       for (number, value) in round.readings {
         edit day = model[number - 1]
@@ -247,6 +260,7 @@ test "the advice and the days that Fay is shown agree with a plain calendar" (ro
 
       (first, last) = (min(round.ends[0], round.ends[1]) - 1, max(round.ends[0], round.ends[1]) - 1)
       path = correct(coop, north, model[first].date, model[last].date, round.offset)
+      approved.push(path)
       standing.push(path)
       if round.restarts {
         kill()
@@ -267,11 +281,15 @@ test "the advice and the days that Fay is shown agree with a plain calendar" (ro
         revocation = "/cases/" + coop.revoke(revoked).text_at("id")
         before_revocation = copy model
         for edit day in model {
-          if day.source == revoked { day.offset = 0 }
+          if day.source != revoked { continue }
+          day.offset = 0
+          day.source = none
         }
 
         expect_shown(fay, revocation, "revocation", before_revocation, model)
       }
+
+      expect_resting(coop.ada, approved, model)
     }
   })
 }

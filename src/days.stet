@@ -45,6 +45,13 @@ pub fn State.days_changed_by_revoking(self, found: Case) -> List<ChangedDay> {
   advice.changed_days(applied, 0, irrigation.threshold)
 }
 
+// The dates that this case's offset still corrects, whether or not they have readings.
+pub fn State.dates_corrected_by(self, found: Case) -> List<Span> {
+  approval = found.approval() else return []
+  if found.revoked_by is not none { return [] }
+  found.span.minus(@spans_approved_after(found.probe, approval.sequence))
+}
+
 fn State.spans_approved_after(self, probe: Str, sequence: Str) -> List<Span> {
   claim every span in result {
     any id: Text {

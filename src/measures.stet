@@ -28,3 +28,19 @@ pub fn Span.overlaps(self, other: Span) -> Bool {
 
   @from <= other.through and other.from <= @through
 }
+
+// The days that are in none of `taken`, as spans that are in order and don't touch.
+pub fn Span.minus(self, taken: [Span]) -> List<Span> {
+  var left = List<Span>(), next: Int = @from.day_number()
+  for cut in taken.filter(span => span.overlaps(self)).sorted_by(span => span.from.day_number()) {
+    if next < cut.from.day_number() { left.push(numbered(next, cut.from.day_number() - 1)) }
+    next = max(next, cut.through.day_number() + 1)
+  }
+
+  if next <= @through.day_number() { left.push(numbered(next, @through.day_number())) }
+  left
+}
+
+fn numbered(first: time.DayNumber, last: time.DayNumber) -> Span {
+  Span { from: Date.from_day_number(first), through: Date.from_day_number(last) }
+}
