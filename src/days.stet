@@ -49,7 +49,19 @@ pub fn State.days_changed_by_revoking(self, found: Case) -> List<ChangedDay> {
 pub fn State.dates_corrected_by(self, found: Case) -> List<Span> {
   approval = found.approval() else return []
   if found.revoked_by is not none { return [] }
-  found.span.minus(@spans_approved_after(found.probe, approval.sequence))
+
+  var left: List<Span> = [found.span]
+  for row in @cases
+      .all_by(it => it.approved)
+      .under(found.probe)
+      .after((found.probe, approval.sequence)) {
+    left = measures.cut_out(left, row.read(later => later.span))
+
+    // Otherwise each of a probe's replaced approvals would go through all the later ones.
+    if left.is_empty() { break }
+  }
+
+  left
 }
 
 fn State.spans_approved_after(self, probe: Str, sequence: Str) -> List<Span> {

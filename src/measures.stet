@@ -29,18 +29,22 @@ pub fn Span.overlaps(self, other: Span) -> Bool {
   @from <= other.through and other.from <= @through
 }
 
-// The days that are in none of `taken`, as spans that are in order and don't touch.
-pub fn Span.minus(self, taken: [Span]) -> List<Span> {
-  var left = List<Span>(), next: Int = @from.day_number()
-  for cut in taken.filter(span => span.overlaps(self)).sorted_by(span => span.from.day_number()) {
-    if next < cut.from.day_number() { left.push(numbered(next, cut.from.day_number() - 1)) }
-    next = max(next, cut.through.day_number() + 1)
+// Takes the days of `cut` out of these spans.
+pub fn cut_out(spans: [Span], cut: Span) -> List<Span> {
+  var left = List<Span>()
+  for span in spans {
+    if span.from < cut.from {
+      left.push(Span { ..span, through: min(span.through, shifted(cut.from, -1)) })
+    }
+
+    if cut.through < span.through {
+      left.push(Span { ..span, from: max(span.from, shifted(cut.through, 1)) })
+    }
   }
 
-  if next <= @through.day_number() { left.push(numbered(next, @through.day_number())) }
   left
 }
 
-fn numbered(first: time.DayNumber, last: time.DayNumber) -> Span {
-  Span { from: Date.from_day_number(first), through: Date.from_day_number(last) }
+fn shifted(date: Date, days: Int) -> Date {
+  date.plus_days(days) else panic("the span has a day on that side")
 }

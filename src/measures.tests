@@ -5,6 +5,12 @@ type Ends = [DayOfMonth; 2]
 
 fn between(ends: Ends) -> Span { days(min(ends[0], ends[1]), max(ends[0], ends[1])) }
 
+fn Span.minus(self, taken: [Span]) -> List<Span> {
+  var left: List<Span> = [self]
+  for cut in taken { left = cut_out(left, cut) }
+  left
+}
+
 test "what's left of a span is the longest runs of days that weren't taken" (
   whole: Ends,
   cuts: List<Ends>,

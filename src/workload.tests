@@ -3,6 +3,8 @@
 import random
 import tasks
 import time { Date }
+import ./case { Approval, Case }
+import ./chains { Proposal }
 import ./links { Link, laboratory }
 import ./measures { Percent, Span }
 import ./meshes
@@ -151,4 +153,18 @@ test "an ordinary season's suspects take a small part of the time that they're a
   with_cpu_limit(100ms, () => {
     for mesh in meshes.split(evidence) { expect remedies.diagnose(mesh).fewest is not none }
   })
+}
+
+test "an approval that has been replaced isn't compared with all the later ones" {
+  var stored = State {}
+  signed = Signature { by: "ada", at: Moment.epoch() }
+  proposal = Proposal { offset: 0, uncertainty: 0.2, chain: [measured(laboratory, "a", 0, 0.2)] }
+  for number in 0..2_000 {
+    var added = Case { probe: "a", span, opened: signed }
+    added.approve(Approval { proposal, changed_days: [], signed, sequence: number.zero_pad(4) })
+    stored.cases.insert("{number}", added)
+  }
+
+  first = stored.cases.get("0") else panic("it was just added")
+  with_cpu_limit(50us, () => { expect stored.dates_corrected_by(first) == [] })
 }
