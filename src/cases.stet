@@ -97,6 +97,20 @@ fn list_resting(
 
 // It's none unless the case's offset is still in use, and came from this measurement.
 fn view_if_resting(state: State, measurement: Str, id: Str, found: Case) -> CaseView? {
+  claim (result is not none)
+    == (found.approval() is some(approval)
+      and any link in approval.proposal.chain { link.measurement == measurement }
+      and any date: Date { state.is_corrected_by(found, date) })
+
+  claim if result is some(view) {
+    view.id == id
+      and view.applies is some(spans)
+      and measures.are_apart(spans)
+      and every date: Date {
+        measures.any_has(spans, date) == state.is_corrected_by(found, date)
+      }
+  }
+
   if not found.rests_on(measurement) { return none }
   applies = state.dates_corrected_by(found)
   if applies.is_empty() { return none }

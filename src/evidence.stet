@@ -52,9 +52,22 @@ pub fn State.evidence(self, span: Span) -> List<Link> {
 
 // What the evidence would be if these measurements had been withdrawn.
 pub fn State.evidence_without(self, span: Span, ids: [Str]) -> List<Link> {
+  claim every after: Measurements {
+    if differs_by_withdrawing(@measurements, after, ids) {
+      every link: Link { result.has(link) == is_evidence(after, span, link) }
+    }
+  }
+
   var found = @evidence(span)
   found.retain(link => not ids.has(link.measurement))
   found
+}
+
+// Whether `after` has each of these withdrawn, and is otherwise the same.
+spec fn differs_by_withdrawing(before: Measurements, after: Measurements, ids: [Str]) -> Bool {
+  every id: Text {
+    if ids.has(id) { after.row(id)?.withdrawn is not none } else { after.row(id) == before.row(id) }
+  }
 }
 
 fn as_evidence(id: Str, stored: Measurement, span: Span) -> Link? {

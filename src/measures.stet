@@ -31,8 +31,25 @@ pub fn Span.overlaps(self, other: Span) -> Bool {
 
 // Takes the days of `cut` out of these spans.
 pub fn cut_out(spans: [Span], cut: Span) -> List<Span> {
+  claim every date: Date {
+    any_has(result, date) == (any_has(spans, date) and not cut.has(date))
+  }
+
+  claim if are_apart(spans) { are_apart(result) }
+
   var left = List<Span>()
-  for span in spans {
+  for at, span in spans {
+    invariant every date: Date {
+      any_has(left, date) == (any_has(spans[..at], date) and not cut.has(date))
+    }
+
+    invariant if are_apart(spans) {
+      are_apart(left) and every piece in left {
+        every later in spans[at..] { piece.through.day_number() + 1 < later.from.day_number() }
+      }
+    }
+
+    proof dates_sort_by_number()
     if span.from < cut.from {
       left.push(Span { ..span, through: min(span.through, shifted(cut.from, -1)) })
     }
@@ -46,5 +63,29 @@ pub fn cut_out(spans: [Span], cut: Span) -> List<Span> {
 }
 
 fn shifted(date: Date, days: Int) -> Date {
+  claim result.day_number() == date.day_number() + days
+
+  proof time.date_round_trip_from_day(date.day_number() + days)
   date.plus_days(days) else panic("the span has a day on that side")
+}
+
+pub spec fn any_has(spans: [Span], date: Date) -> Bool {
+  any span in spans { span.has(date) }
+}
+
+// Whether they're in order, with at least a day between any two.
+pub spec fn are_apart(spans: [Span]) -> Bool {
+  every j in 0..spans.size {
+    every i in 0..j {
+      spans[i].through.day_number() + 1 < spans[j].from.day_number()
+    }
+  }
+}
+
+proof fn dates_sort_by_number() {
+  claim every one: Date {
+    every other: Date { (one < other) == (one.day_number() < other.day_number()) }
+  } by {
+    time.epoch_day_is_monotonic(one, other)
+  }
 }

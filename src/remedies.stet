@@ -16,14 +16,47 @@ pub data Diagnosis { fewest: Int?, suspects: List<Suspect> }
 
 // The suspects are sorted by id, which is the order in which they were recorded.
 pub fn diagnose(mesh: [Link]) -> Diagnosis {
-  found = every_remedy(mesh)
-  ids = Set.of(found.flat_map(remedy => remedy))
-  Diagnosis {
-    fewest: found.first()?.size,
-    suspects: ids.keys().sorted().map(id => {
-      Suspect { measurement: id, certain: found.all(remedy => remedy.has(id)) }
-    }),
+  claim match result.fewest {
+    some(size) => size <= 3 and any ids: List<Text> { is_remedy(ids, mesh) and ids.size == size }
+    none => result.suspects.size == 0 and every ids: List<Text> {
+      if clears(ids, mesh) { ids.size > 3 }
+    }
   }
+
+  claim every suspect in result.suspects {
+    any ids: List<Text> { is_remedy(ids, mesh) and ids.has(suspect.measurement) }
+      and suspect.certain == every ids: List<Text> {
+        if is_remedy(ids, mesh) { ids.has(suspect.measurement) }
+      }
+  }
+
+  claim every ids: List<Text> {
+    if is_remedy(ids, mesh) and ids.size <= 3 {
+      every id in ids {
+        any suspect in result.suspects { suspect.measurement == id }
+      }
+    }
+  }
+
+  claim every j in 0..result.suspects.size {
+    every i in 0..j {
+      result.suspects[i].measurement < result.suspects[j].measurement
+    }
+  }
+
+  found = every_remedy(mesh)
+  named = Set.of(found.flat_map(remedy => remedy))
+  prove every id: Text {
+    named.has(id) == any remedy in found { remedy.has(id) }
+  }
+
+  in_order = named.keys().sorted()
+  prove every id: Text { in_order.has(id) == named.has(id) }
+  suspects = in_order.map(id => {
+    Suspect { measurement: id, certain: found.all(remedy => remedy.has(id)) }
+  })
+
+  Diagnosis { fewest: found.first()?.size, suspects }
 }
 
 // Measurement ids.
@@ -31,9 +64,39 @@ type Remedy = List<Text>
 
 // It's empty if they're too large. The same one may be listed in several orders.
 fn every_remedy(mesh: [Link]) -> List<Remedy> {
+  claim every ids in result { is_remedy(ids, mesh) and ids.size <= max_size }
+  claim every ids: List<Text> {
+    if clears(ids, mesh) and ids.size <= max_size { result.size > 0 }
+  }
+
+  claim every ids: List<Text> {
+    if is_remedy(ids, mesh) and ids.size <= max_size {
+      any listed in result { is_within(listed, ids) and is_within(ids, listed) }
+    }
+  }
+
   var search = Search {}
-  for size in 0..=max_size {
+  for size in 0..max_size + 1 {
+    invariant search.is_for(mesh)
+    invariant every ids: List<Text> {
+      if clears(ids, mesh) { ids.size >= size }
+    }
+
     found = search.complete(mesh, [], size)
+    prove every ids: List<Text> {
+      if clears(ids, mesh) and ids.size <= size { has_part_of(found, ids) }
+    } by {
+      prove can_reach(ids, mesh, [], size)
+    }
+
+    prove every ids: List<Text> {
+      every listed in found {
+        if is_remedy(ids, mesh) and is_within(listed, ids) { is_within(ids, listed) }
+      }
+    } by {
+      remedy_has_none_to_spare(ids, listed, mesh)
+    }
+
     if not found.is_empty() { return found }
   }
 
@@ -45,21 +108,141 @@ type Search { bad_loops: List<Set<Text>> = [] }
 
 // The ways to clear the mesh by withdrawing these, and up to `more` others.
 fn Search.complete(edit self, mesh: [Link], withdrawn: [Text], more: Int) -> List<Remedy> {
+  proved require @is_for(mesh), more >= 0
+  claim @is_for(mesh)
+  claim every ids in result { clears(ids, mesh) and ids.size <= withdrawn.size + more }
+  claim every goal: List<Text> {
+    if can_reach(goal, mesh, withdrawn, more) { has_part_of(result, goal) }
+  }
+
   at = @unbroken_loop(mesh, withdrawn) else return [copy withdrawn]
   var found = List<Remedy>()
   if more == 0 { return found }
 
-  // allow(may-not-terminate): `more` counts down from `max_size`.
-  for id in @bad_loops[at].keys() { found.append(@complete(mesh, withdrawn + [id], more - 1)) }
+  choices = @bad_loops[at].keys()
+  for tried, id in choices {
+    invariant @is_for(mesh)
+    invariant every ids in found { clears(ids, mesh) and ids.size <= withdrawn.size + more }
+    invariant every goal: List<Text> {
+      if can_reach(goal, mesh, withdrawn, more)
+          and any choice in choices[..tried] { goal.has(choice) } {
+        has_part_of(found, goal)
+      }
+    }
+
+    next = withdrawn + [id]
+    prove every goal: List<Text> {
+      if can_reach(goal, mesh, withdrawn, more) and goal.has(id) {
+        can_reach(goal, mesh, next, more - 1)
+      }
+    } by {
+      one_fewer_is_missing(goal, withdrawn, id)
+    }
+
+    // allow(may-not-terminate): `more` counts down from `max_size`.
+    found.append(@complete(mesh, next, more - 1))
+  }
+
   found
 }
 
 // Returns its place in `bad_loops`.
 fn Search.unbroken_loop(edit self, mesh: [Link], withdrawn: [Text]) -> Size? {
+  proved require @is_for(mesh)
+  claim @is_for(mesh)
+  claim match result {
+    some(at) => at < @bad_loops.size and every id in withdrawn { not @bad_loops[at].has(id) }
+    none => clears(withdrawn, mesh)
+  }
+
   known = @bad_loops.find_where(ids => not withdrawn.any(id => ids.has(id)))
   if known is not none { return known }
 
   found = try loops.find_contradiction(mesh.filter(link => not withdrawn.has(link.measurement)))
   @bad_loops.push(Set.of(found.links.map(link => link.measurement)))
   @bad_loops.size - 1
+}
+
+// Whether anything that clears the mesh has to break each loop that has been found.
+spec fn Search.is_for(self, mesh: [Link]) -> Bool {
+  every bad_loop in @bad_loops {
+    every ids: List<Text> {
+      if clears(ids, mesh) {
+        any id in ids { bad_loop.has(id) }
+      }
+    }
+  }
+}
+
+// Whether withdrawing these would leave no loop that disagrees.
+spec fn clears(ids: [Text], mesh: [Link]) -> Bool {
+  every path: List<Link> {
+    if loops.is_loop_of(path, mesh) and not loops.agrees(path) {
+      any link in path { ids.has(link.measurement) }
+    }
+  }
+}
+
+spec fn is_remedy(ids: [Text], mesh: [Link]) -> Bool {
+  clears(ids, mesh) and every other: List<Text> {
+    if clears(other, mesh) { ids.size <= other.size }
+  }
+}
+
+spec fn is_within(ids: [Text], others: [Text]) -> Bool {
+  every id in ids { others.has(id) }
+}
+
+// Whether `goal` clears the mesh, and is `withdrawn` with up to `more` others.
+spec fn can_reach(goal: [Text], mesh: [Link], withdrawn: [Text], more: Int) -> Bool {
+  clears(goal, mesh) and is_within(withdrawn, goal) and missing(goal, withdrawn) <= more
+}
+
+spec fn missing(goal: [Text], withdrawn: [Text]) -> Int { goal.count(id => not withdrawn.has(id)) }
+
+spec fn has_part_of(found: [Remedy], goal: [Text]) -> Bool {
+  any ids in found { is_within(ids, goal) }
+}
+
+// Withdrawing a suspect is never wasted: the rest of its remedy is a remedy for what's left.
+pub proof fn withdrawal_leaves_one_fewer(remedy: List<Text>, at: Size, mesh: [Link], left: [Link]) {
+  require is_remedy(remedy, mesh), at < remedy.size
+  require every link: Link {
+    left.has(link) == (mesh.has(link) and link.measurement != remedy[at])
+  }
+
+  claim is_remedy(remedy[..at] + remedy[at + 1..], left)
+
+  (suspect, rest) = (remedy[at], remedy[..at] + remedy[at + 1..])
+  prove every path: List<Link> {
+    loops.is_loop_of(path, left)
+      == (loops.is_loop_of(path, mesh) and every link in path { link.measurement != suspect })
+  }
+
+  prove every id in remedy { id == suspect or rest.has(id) }
+  prove clears(rest, left)
+  prove every other: List<Text> {
+    if clears(other, left) { rest.size <= other.size }
+  } by {
+    prove clears(other + [suspect], mesh)
+  }
+}
+
+proof fn one_fewer_is_missing(goal: [Text], withdrawn: [Text], id: Text) {
+  require not withdrawn.has(id)
+  claim missing(goal, withdrawn + [id]) + (if goal.has(id) { 1 } else { 0 })
+    <= missing(goal, withdrawn)
+
+  if goal.size > 0 { one_fewer_is_missing(goal[..goal.size - 1], withdrawn, id) }
+}
+
+proof fn remedy_has_none_to_spare(remedy: List<Text>, part: [Text], mesh: [Link]) {
+  require is_remedy(remedy, mesh), clears(part, mesh), is_within(part, remedy)
+  claim is_within(remedy, part)
+
+  if remedy.find_where(id => not part.has(id)) is some(at) {
+    rest = remedy[..at] + remedy[at + 1..]
+    prove is_within(part, rest)
+    prove clears(rest, mesh)
+  }
 }
