@@ -65,7 +65,6 @@ pub fn cut_out(spans: [Span], cut: Span) -> List<Span> {
 fn shifted(date: Date, days: Int) -> Date {
   claim result.day_number() == date.day_number() + days
 
-  proof time.date_round_trip_from_day(date.day_number() + days)
   date.plus_days(days) else panic("the span has a day on that side")
 }
 
@@ -85,7 +84,5 @@ pub spec fn are_apart(spans: [Span]) -> Bool {
 proof fn dates_sort_by_number() {
   claim every one: Date {
     every other: Date { (one < other) == (one.day_number() < other.day_number()) }
-  } by {
-    time.epoch_day_is_monotonic(one, other)
   }
 }

@@ -77,7 +77,6 @@ fn every_remedy(mesh: [Link]) -> List<Remedy> {
 
   var search = Search {}
   for size in 0..max_size + 1 {
-    invariant search.is_for(mesh)
     invariant every ids: List<Text> {
       if clears(ids, mesh) { ids.size >= size }
     }
@@ -214,13 +213,7 @@ pub proof fn withdrawal_leaves_one_fewer(remedy: List<Text>, at: Size, mesh: [Li
   claim is_remedy(remedy[..at] + remedy[at + 1..], left)
 
   (suspect, rest) = (remedy[at], remedy[..at] + remedy[at + 1..])
-  prove every path: List<Link> {
-    loops.is_loop_of(path, left)
-      == (loops.is_loop_of(path, mesh) and every link in path { link.measurement != suspect })
-  }
 
-  prove every id in remedy { id == suspect or rest.has(id) }
-  prove clears(rest, left)
   prove every other: List<Text> {
     if clears(other, left) { rest.size <= other.size }
   } by {
@@ -243,6 +236,5 @@ proof fn remedy_has_none_to_spare(remedy: List<Text>, part: [Text], mesh: [Link]
   if remedy.find_where(id => not part.has(id)) is some(at) {
     rest = remedy[..at] + remedy[at + 1..]
     prove is_within(part, rest)
-    prove clears(rest, mesh)
   }
 }
