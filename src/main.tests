@@ -62,6 +62,22 @@ test "an approval that races a contradiction stands only if it was saved first" 
   })
 }
 
+test "a withdrawal that's only being tried lets no approval past, and shows in no other reply" {
+  with_cooperative(coop => {
+    (north, reference) = coop.traced_probe("north")
+    mistake = coop.compare((north, "30"), (reference, "22")).text_at("id")
+    path = coop.open_case(north)
+    answers = simulate(only: [], () => tasks.map_index(4, i => match i {
+      0 => coop.tom.get("/probes/{north}/proposal?{february}&without={mistake}").text_at("verdict")
+      1 => coop.tom.get("/suspects?{february}&without={mistake}").json_at("items")
+      2 => coop.ada.get("/suspects?{february}").json_at("items.0.fewest")
+      else => coop.approve(path, "-2").text_at("error")
+    }))
+
+    expect answers == ["supported", "[]", "1", "contradicted"]
+  })
+}
+
 test "of two values sent at once for the same reading, the accepted one is kept" {
   with_cooperative(coop => {
     (north, values) = (coop.field_probe("north"), ["20.00", "21.00"])
