@@ -44,12 +44,11 @@ None.
 - Of several chains, the one with the least uncertainty is used. Even ties aren't averaged.
 
 ### Tracking down a mistake
-- A calibration can be a suspect just as a comparison can. Ties are never broken, by uncertainty, age
-  or anything else.
-- If the search for one group's suspects is too much work, the whole reply is refused.
+- A calibration can be a suspect just as a comparison can. Ties are never broken, by uncertainty,
+  age or anything else.
 - The ids in `without` are counted as they're sent, so 21 are too many even if some are repeats. A
   blank one, as after a last comma, names no measurement.
-- `without` is looked at only after the caller's role, and a proposal's probe. Other routes ignore it.
+- Those ids are checked after the caller's role, and a proposal's probe. Cases ignore `without`.
 - A case is listed under a measurement whether or not that has been withdrawn, the farmer has
   acknowledged, or its dates have readings. Dates that a later approval took don't come back to it,
   even if that one is revoked.

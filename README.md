@@ -52,6 +52,48 @@ send $farmer POST /cases/$id/acknowledge '{"days":["2026-06-02"]}'
 send $farmer GET "/probes/$north/advice?from=2026-06-01&through=2026-06-30"
 ```
 
+### From a blocked case to an approval
+
+This goes on in the same shell.
+
+```sh
+summer='from=2026-06-01&through=2026-08-31'
+compare() { send $technician POST /comparisons '{"date":"2026-06-10","uncertainty":0.5,
+  "first":{"probe":"'$1'","reading":'$2'},"second":{"probe":"'$3'","reading":'$4'}}'; }
+
+# South reads 23, but that's once typed as 32. So approving its case gets `contradicted`.
+south=$(send $technician POST /probes '{"name":"south"}' | field id)
+compare $reference 22 $south 23
+compare $north 24 $south 32
+id=$(send $technician POST /cases \
+  '{"probe":"'$south'","span":{"from":"2026-06-01","through":"2026-08-31"}}' | field id)
+send $agronomist POST /cases/$id/approve '{"offset":-1}'
+
+# Withdrawing any of the three comparisons would clear the loop, so none is `certain`.
+send $agronomist GET "/suspects?$summer"
+
+# Two fresh comparisons leave one suspect, which is.
+compare $reference 22 $north 24
+compare $reference 22 $south 23
+suspect=$(send $agronomist GET "/suspects?$summer" | field id)
+
+# Without it, the proposal would be -1.00, give or take 0.70. No offset in use rests on it.
+send $agronomist GET "/probes/$south/proposal?$summer&without=$suspect"
+send $agronomist GET /measurements/$suspect/cases
+
+send $agronomist POST /measurements/$suspect/withdraw '{"reason":"23 was typed as 32"}'
+send $agronomist POST /cases/$id/approve '{"offset":-1,"uncertainty":0.7}'
+```
+
+Withdrawing revokes nothing. So if the measurement does have cases, revoke or replace each of them.
+
+- **Suspects are only the simplest explanation.** Two comparisons that share a mistake can outvote
+  a correct one, which is then `certain`. Check the field notes, since a withdrawal is final.
+- **A tie calls for a fresh comparison.** Withdrawing the wrong suspect clears the loop, but can
+  leave the error in an offset.
+- **A mistake that's on no loop can't be found,** since nothing disagrees with it. Nor can one
+  that's within the uncertainty of every loop that it's on.
+
 ## Routes
 
 Moisture is in percent, from 0 to 100, with up to two decimal places. An offset is added to a raw
@@ -71,8 +113,10 @@ of its ends. *Staff* are technicians and agronomists. A farmer sees only their o
 | `POST /calibrations`, `/comparisons` | technician | Records a measurement |
 | `GET /measurements/:id`, `/probes/:id/measurements` | staff | Shows measurements |
 | `POST /measurements/:id/withdraw` | agronomist | Sets one aside, with a `reason` |
-| `GET /probes/:id/proposal?from&through` | staff | Gives a `verdict` of `supported`, `contradicted` or `no_chain`, with the chain and any loop |
-| `GET /contradictions?from&through` | staff | Shows one disagreeing loop from each group of interlocking loops |
+| `GET /measurements/:id/cases` | staff | Lists the cases whose approved chain has it, and whose offset is still in use |
+| `GET /probes/:id/proposal?from&through&without` | staff | Gives a `verdict` of `supported`, `contradicted` or `no_chain`, with the chain and any loop |
+| `GET /contradictions?from&through&without` | staff | Shows one disagreeing loop from each group of interlocking loops |
+| `GET /suspects?from&through&without` | staff | Names the measurements that may be at fault in each of those groups |
 | `POST /cases` | staff | Opens a case for a probe and a span |
 | `GET /cases?probe&status`, `/cases/:id` | staff, farmer | Shows cases. For one case, staff also get its approved `chain`, and today's verdict as `review` |
 | `POST /cases/:id/approve` | agronomist | Applies the `offset`, or gets 409 `no_chain`, `contradicted` or `different_offset`. If `uncertainty` is sent too and isn't the proposal's, it gets 409 `different_uncertainty` |
@@ -89,6 +133,19 @@ Revoking replies 201 with a new case. That has `revokes`, the old case's id, and
 its `reason`, `changed_days` and `signed`. If it lists any days, it waits for the farmer as an
 approval does. The old case stays as it was, and gains `revoked_by`.
 
+A *remedy* is a smallest set of a group's measurements whose withdrawal would leave no disagreeing
+loop in it. Each item of `/suspects` has the group's `contradiction`, the size of a remedy as
+`fewest`, and as `suspects` every measurement that's in one, in the order recorded. A suspect is
+`certain` if it's in them all. If a remedy would take more than 3, `fewest` is null and there are no
+suspects.
+
+`without` is optional, and takes 1 to 20 measurement ids, separated by commas. The reply is what it
+would be if those had been withdrawn, and nothing is saved. An id that names no measurement gets 400
+`unknown_measurement`.
+
+A measurement's cases are ordered, paged and shown as in `/cases`. Each also has `applies`, the
+spans that its offset still corrects.
+
 ## Limits
 
 - Only comparisons inside a span are checked against each other. So before trusting a narrow span,
@@ -104,6 +161,16 @@ ones, and is refused with 413 once their chains come to about a million links in
 
 A revocation takes about 0.12 s for each million of its probe's readings in the span. It has the same
 second to work in, which is enough for at least 6 million, and its span can't be split.
+
+`/suspects` gets 3 s of CPU time. Past that, or a request's memory, it's refused with 422
+`too_much_work`, and never gives part of a list. With three mistakes, 500 comparisons of 200 probes
+took under 0.01 s, and 100,000 of 5,000 took 0.2 s. What's slow is several mistakes on long loops
+with no comparisons across them: three loops of 40 in one group took 1 s, and three of 300 were
+refused. A shorter span or a fresh comparison across a loop cuts the work.
+
+A measurement's cases are found by reading through all cases, and each one that's listed is checked
+against its probe's later approvals. With 9,000 approvals of one probe in use, a page of 100 took
+0.25 s.
 
 ## What's proved, and what isn't
 
@@ -153,6 +220,18 @@ change as it's saved, and doesn't look back at older rows.
 - A loop that blocks a proposal is made of the span's measurements, and really does disagree. That
   rests on the third check below.
 
+**Proved of tracking down a mistake:**
+- Given a group, `fewest` is the size of a remedy, and is null just when that's over 3. The suspects
+  are exactly the measurements in some remedy, once each and in order of id, and are `certain` just
+  when they're in every one. Withdrawing one leaves one fewer to withdraw from the rest of its
+  group. This rests on the third check below. Splitting the evidence into groups is only tested.
+- Trying a withdrawal uses just the measurements that would be left after really withdrawing. The
+  rule above on approvals and loops is about the stored ones, so no trial gets past it.
+- A case qualifies for a measurement's list just when its approved chain has that measurement and
+  its offset still applies on some date. `applies` is exactly those dates, in order, with no two
+  spans touching. Any offset but 0 that a day has comes from a case that applies on it. That the
+  pages reach every such case is only tested.
+
 **Checked on every call.** The three searches aren't proved. Each checks its own answer, and if that
 were wrong, the request would get 500 and save nothing.
 1. The chain that was found is unbroken, has the right dates, and adds up.
@@ -168,10 +247,15 @@ were wrong, the request would get 500 and save nothing.
 - That a chain is found whenever there is one, that it's the least uncertain, that a loop off to one
   side blocks nothing, and that `/contradictions` shows a loop from each group that disagrees. These
   are compared with trying every chain and loop of small generated networks.
+- That `/suspects` has the groups of `/contradictions`, and shows each suspect as it's stored. That
+  an ordinary season gets its answer, over generated seasons, and that too much work gets 422.
+- That `without` is read and refused rightly, and that the reply is the very one that follows a real
+  withdrawal, over generated comparisons.
 - That a review's work is in proportion to the span's measurements, on generated networks with long
   loops, and doesn't grow with comparisons on other dates.
-- That the advice and the changed days reach the farmer's replies. Those are compared with a plain
-  calendar, over generated readings, approvals, revocations and restarts.
+- That the advice and the changed days reach the farmer's replies, and `applies` reaches the
+  staff's. Those are compared with a plain calendar, over generated readings, approvals, revocations
+  and restarts.
 - That a farmer's cursors and page sizes, their own readings and advice, and the refusals of writes
   and of staff's routes don't depend on another farmer's data. Every route but those for joining and
   logging in and out is asked before and after that data changes, and has to reply the same.
