@@ -1,7 +1,12 @@
 # Notes
 
 ## Open questions
-None.
+- **May a farmer see a neighbor's probe in a basis?** The ticket that added `basis` asks for every
+  probe's name and reading, but a chain can pass through another farmer's probe, and rule 7 forbids
+  showing that. The ticket doesn't mention the rule, so it stands: a farmer's basis leaves out such
+  a probe's name, readings, certificate and offset. If the cooperative wants those shown, rule 7 has
+  to change first. If it wants the dates hidden too, or a reference's reading beside that probe,
+  which tells how wet the soil was there, the basis has to show less.
 
 ## What must always hold
 1. No offset is approved without an unbroken chain of comparisons to a reference probe that was in
@@ -25,6 +30,9 @@ None.
     loop that disagrees.
 13. Every offset still in use is listed under each measurement of its chain, with exactly the dates
     that it corrects.
+14. What a basis shows comes from the chain that was approved, in its order, with the values as they
+    were recorded.
+15. Nothing that happens after an approval changes its basis.
 
 ## Other rules
 ### Evidence
@@ -93,7 +101,10 @@ None.
 - If a probe's farmer has left or been given another role, a case that needs their acknowledgment
   goes on waiting.
 - A farmer sees an approved offset and its uncertainty, even if those came from comparisons with a
-  neighbor's probe. They don't see the chain, or any loop that holds their case up.
+  neighbor's probe. They see its `basis`, but not the `chain` of ids, or any loop that holds their
+  case up.
+- A probe that gives no advice is no farmer's, so any basis that passes through it shows it in full.
+  A neighbor's probe stays out of a farmer's basis even after that neighbor has left.
 - The administrator may give themselves a role, so one person could record evidence and then approve
   it.
 - Accounts aren't deleted, and there's no way to change or reset a password. Someone who leaves loses
