@@ -1,6 +1,7 @@
 // A case as callers see it.
 import json { Json }
 import ./advice { ChangedDay }
+import ./basis
 import ./case { Case }
 import ./links { Link }
 import ./measures { Percent, Span }
@@ -40,6 +41,8 @@ pub data CaseView {
   revokes: Text?,
   revocation: RevocationView?,
   acknowledged: Signature?,
+  // Where its approved offset came from. It's only filled in when one case is asked for.
+  basis: List<basis.Entry>? = none,
   // These two name other farmers' probes, so they're only filled in for staff.
   chain: List<Link>? = none,
   review: Review? = none,

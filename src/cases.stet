@@ -6,6 +6,7 @@ import server/http { Created, Reply, Request, Response, SignedIn }
 import server/verbs { Verbs }
 import ./access
 import ./api { Dates, Page, Paging, Reason }
+import ./basis
 import ./case { Approval, Case, Revocation }
 import ./case_view { CaseView, Stage }
 import ./chains { Proposal }
@@ -71,6 +72,7 @@ pub fn case_for(state: State, user_id: Str, id: Str) -> CaseView {
   found = access.find_case(state, viewer, id)
   var view = CaseView.of(id, found)
   if viewer.sees_everything() {
+    view.basis = found.approval().map(approval => basis.of(state, approval.proposal.chain))
     view.chain = found.approval()?.proposal.chain
     view.review = state.review(found.probe, found.span)
   }

@@ -65,19 +65,20 @@ pub fn body(members: Str) -> Text { "\{{members.replace("'", "\"")}}" }
 
 pub const february = "from=2027-02-01&through=2027-02-28"
 
-// Certifies the probe to within 0.2.
 pub fn Cooperative.calibrate(
   self,
   probe: Str,
   offset: Str,
   through: Str = "2027-12-31",
   from: Str = "2027-01-01",
+  certificate: Str = "L-1",
+  uncertainty: Str = "0.2",
 ) -> Reply {
   valid = body("'from':'{from}','through':'{through}'")
-  finding = "'offset':{offset},'uncertainty':0.2"
+  finding = "'offset':{offset},'uncertainty':{uncertainty}"
   @tom.post(
     "/calibrations",
-    body("'probe':'{probe}','certificate':'L-1','valid':{valid},{finding}"),
+    body("'probe':'{probe}','certificate':'{certificate}','valid':{valid},{finding}"),
   )
 }
 

@@ -1,0 +1,137 @@
+import server/scenarios { kill, start }
+import ./cooperative { Cooperative, acknowledgment, body, with_cooperative }
+
+with scenarios
+
+// The ids of a reference that's certified for 2026, and of Fay's probe.
+data Pair { reference: Text, north: Text }
+
+fn with_pair(scene: fn(Cooperative, Pair)) {
+  with_cooperative(coop => {
+    pair = Pair { reference: coop.spare_probe("reference"), north: coop.field_probe("north") }
+    expect coop.calibrate(pair.reference, "0.3", "2026-12-31", "2026-01-01", "L-204").status()
+      == 201
+    scene(coop, pair)
+  })
+}
+
+// Returns the comparison's id.
+fn compare_on_june_10(coop: Cooperative, pair: Pair) -> Text {
+  coop.compare((pair.reference, "22"), (pair.north, "24"), "2026-06-10").text_at("id")
+}
+
+fn open_for_summer(coop: Cooperative, probe: Str) -> Text {
+  coop.open_case(probe, "2026-06-01", "2026-08-31")
+}
+
+// Returns the case's path.
+fn approve_for_summer(coop: Cooperative, probe: Str, offset: Str) -> Text {
+  path = open_for_summer(coop, probe)
+  expect coop.approve(path, offset).status() == 200
+  path
+}
+
+const year = `"valid":{"from":"2026-01-01","through":"2026-12-31"}`
+
+fn certified(name: Str, certificate: Str, offset: Str, uncertainty: Str) -> Text {
+  whose = "'name':'{name}','certificate':'{certificate}'"
+  body("'kind':'calibration',{whose},{year},'offset':{offset},'uncertainty':{uncertainty}")
+}
+
+fn compared(date: Str, uncertainty: Str, from: Str, to: Str) -> Text {
+  body("'kind':'comparison','date':'{date}','uncertainty':{uncertainty},'from':{from},'to':{to}")
+}
+
+fn side(name: Str, reading: Str) -> Text { body("'name':'{name}','reading':{reading}") }
+
+const l_204 = certified("reference", "L-204", "0.30", "0.20")
+const june_10 = compared("2026-06-10", "0.50", side("reference", "22.00"), side("north", "24.00"))
+
+fn expect_basis(coop: Cooperative, path: Str, entries: [Text]) {
+  for client in [coop.tom, coop.ada] {
+    expect client.get(path).json_at("basis") == "[{entries.join(",")}]"
+  }
+}
+
+fn expect_no_basis(coop: Cooperative, path: Str) {
+  for client in [coop.fay.client, coop.tom, coop.ada] {
+    reply = client.get(path)
+    expect reply.status() == 200 and not reply.contains("basis")
+  }
+}
+
+test "a basis leads from the certificate to the probe, before and after it's acknowledged" {
+  with_pair((coop, pair) => {
+    _ = compare_on_june_10(coop, pair)
+    _ = coop.send_readings(pair.north, [("2026-06-02", "06:00", "21")])
+    path = approve_for_summer(coop, pair.north, "-1.7")
+    expect_basis(coop, path, [l_204, june_10])
+    shown = coop.fay.client.get(path)
+    expect not shown.contains(`"chain"`) and not shown.contains(`"review"`)
+
+    closed = coop.fay.client.post("{path}/acknowledge", acknowledgment(["2026-06-02"]))
+    expect closed.text_at("status") == "closed" and not closed.contains("basis")
+    expect_basis(coop, path, [l_204, june_10])
+  })
+}
+
+test "a comparison is shown from the laboratory's side, whichever way round it was typed" {
+  with_pair((coop, pair) => {
+    _ = compare_on_june_10(coop, pair)
+    south = coop.field_probe("south")
+    _ = coop.compare((south, "23.5"), (pair.north, "25"), "2026-06-12", "0.4")
+    path = approve_for_summer(coop, south, "-0.2")
+    expect coop.fay.client.get(path).json_at("approval.uncertainty") == "1.10"
+    june_12 = compared("2026-06-12", "0.40", side("north", "25.00"), side("south", "23.50"))
+    expect_basis(coop, path, [l_204, june_10, june_12])
+  })
+}
+
+test "a probe's own certificate is its whole basis" {
+  with_pair((coop, pair) => {
+    _ = coop.calibrate(pair.north, "-1.5", "2026-12-31", "2026-01-01", "L-300", "0.25")
+    path = approve_for_summer(coop, pair.north, "-1.5")
+    expect_basis(coop, path, [certified("north", "L-300", "-1.50", "0.25")])
+  })
+}
+
+test "a basis outlasts a withdrawal, better evidence, a replacement, a revocation and a restart" {
+  with_pair((coop, pair) => {
+    comparison = compare_on_june_10(coop, pair)
+    first = approve_for_summer(coop, pair.north, "-1.7")
+    expect coop.withdraw(comparison).status() == 200
+    _ = coop.compare((pair.reference, "22"), (pair.north, "25"), "2026-07-01", "0.3")
+    second = approve_for_summer(coop, pair.north, "-2.7")
+    revocation = "/cases/" + coop.revoke(first).text_at("id")
+
+    july_1 = compared("2026-07-01", "0.30", side("reference", "22.00"), side("north", "25.00"))
+    for restarts in [false, true] {
+      if restarts {
+        kill()
+        start([])
+      }
+
+      expect_basis(coop, first, [l_204, june_10])
+      expect_basis(coop, second, [l_204, july_1])
+      expect_no_basis(coop, revocation)
+    }
+  })
+}
+
+test "only an approved case has a basis, and only when it's asked for by itself" {
+  with_pair((coop, pair) => {
+    comparison = compare_on_june_10(coop, pair)
+    paths = List.filled_by(3, _ => open_for_summer(coop, pair.north))
+    expect coop.ada.post("{paths[1]}/reject", `{"reason":"no"}`).status() == 200
+    approved = coop.approve(paths[2], "-1.7")
+    expect approved.status() == 200 and not approved.contains("basis")
+
+    for path in [paths[0], paths[1], "/cases"] { expect_no_basis(coop, path) }
+    expect_basis(coop, paths[2], [l_204, june_10])
+    resting = coop.ada.get("/measurements/{comparison}/cases")
+    expect resting.int_at("items.size") == 1 and not resting.contains("basis")
+
+    expect coop.fay.client.get("/measurements/{comparison}").status() == 403
+    expect coop.fay.client.get("/probes/{pair.reference}").status() == 404
+  })
+}
