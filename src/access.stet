@@ -1,7 +1,7 @@
 // Who may do what. Handlers don't test the caller themselves.
 import error
 import ./case { Case }
-import ./records { Probe }
+import ./records { Label, Probe }
 import ./state { Role, State }
 
 pub type Action = see_own_probes | see_everything | record | open_case | decide | acknowledge
@@ -49,8 +49,14 @@ pub fn find_case(state: State, viewer: Viewer, id: Str) -> Case {
   found
 }
 
-// Whether this user mustn't learn anything of the probe, even that it exists. This doesn't call
-// `may` or `can_see`, so that a slip in those can't change it.
+// It's none for another farmer's probe. One that gives no advice is no farmer's, so it's named.
+pub fn name_in_basis(state: State, viewer: Viewer, id: Str) -> Label? {
+  found = state.probes.get(id) else panic("a measurement's probe is never removed")
+  if found.irrigation is none or viewer.can_see(found) { some(found.name) } else { none }
+}
+
+// Whether asking for the probe, or listing probes, mustn't tell this user even that it exists. This
+// doesn't call `may` or `can_see`, so that a slip in those can't change it.
 pub spec fn is_hidden(state: State, user_id: Str, probe_id: Str) -> Bool {
   state.roles.row(user_id) is not some(:technician | :agronomist)
     and state.probes.row(probe_id)?.irrigation?.farmer != user_id

@@ -2,62 +2,60 @@
 // time, which is safe because neither a probe nor what a measurement found is ever altered.
 import json { Json }
 import time { Date }
+import ./access { Viewer }
 import ./links { Link }
 import ./measures { Difference, Moisture, Span, Uncertainty }
-import ./records { Label, Side }
+import ./records { Comparison, Label, Side }
 import ./state { State }
 
 pub type Entry = calibration(CalibrationView) | comparison(ComparisonView)
 pub Entry is Json { tag = :member("kind") }
 
+// Here and in a side, the optional fields are left out just for another farmer's probe. That
+// includes the offset, since with the approved one it would give that probe's reading away.
 pub data CalibrationView {
-  name: Label,
-  certificate: Label,
+  name: Label?,
+  certificate: Label?,
   valid: Span,
-  offset: Difference,
+  offset: Difference?,
   uncertainty: Uncertainty,
 }
 
 // `from` is the side nearer the laboratory.
 pub data ComparisonView { date: Date, uncertainty: Uncertainty, from: SideView, to: SideView }
 
-pub data SideView { name: Label, reading: Moisture }
+pub data SideView { name: Label?, reading: Moisture? }
 
-pub fn of(state: State, chain: [Link]) -> List<Entry> { chain.map(link => entry(state, link)) }
+pub fn of(state: State, viewer: Viewer, chain: [Link]) -> List<Entry> {
+  chain.map(link => entry(state, viewer, link))
+}
 
-fn entry(state: State, link: Link) -> Entry {
+fn entry(state: State, viewer: Viewer, link: Link) -> Entry {
   stored = state.measurements.get(link.measurement) else panic("a measurement is never removed")
   match stored.finding {
-    :calibration(calibration) => :calibration(CalibrationView {
-      name: name_of(state, calibration.probe),
-      certificate: calibration.certificate,
-      valid: calibration.valid,
-      offset: calibration.offset,
-      uncertainty: calibration.uncertainty,
-    })
-    :comparison(comparison) => {
-      first = side_view(state, comparison.first)
-      second = side_view(state, comparison.second)
-      (from, to) = if comparison.first.probe == link.from {
-        (first, second)
-      } else {
-        (second, first)
-      }
-
+    :calibration(calibration) => {
+      name = access.name_in_basis(state, viewer, calibration.probe)
+      :calibration(CalibrationView {
+        name,
+        certificate: name.map(_ => calibration.certificate),
+        valid: calibration.valid,
+        offset: name.map(_ => calibration.offset),
+        uncertainty: calibration.uncertainty,
+      })
+    }
+    :comparison(Comparison { date, first, second, uncertainty }) => {
+      (from, to) = if first.probe == link.from { (first, second) } else { (second, first) }
       :comparison(ComparisonView {
-        date: comparison.date,
-        uncertainty: comparison.uncertainty,
-        from,
-        to,
+        date,
+        uncertainty,
+        from: side_view(state, viewer, from),
+        to: side_view(state, viewer, to),
       })
     }
   }
 }
 
-fn side_view(state: State, side: Side) -> SideView {
-  SideView { name: name_of(state, side.probe), reading: side.reading }
-}
-
-fn name_of(state: State, probe: Str) -> Label {
-  state.probes.get(probe)?.name else panic("a measurement's probe is never removed")
+fn side_view(state: State, viewer: Viewer, side: Side) -> SideView {
+  name = access.name_in_basis(state, viewer, side.probe)
+  SideView { name, reading: name.map(_ => side.reading) }
 }

@@ -1,5 +1,6 @@
+import tasks
 import server/scenarios { kill, start }
-import ./cooperative { Cooperative, acknowledgment, body, with_cooperative }
+import ./cooperative { Cooperative, acknowledgment, appoint, body, with_cooperative }
 
 with scenarios
 
@@ -48,7 +49,7 @@ const l_204 = certified("reference", "L-204", "0.30", "0.20")
 const june_10 = compared("2026-06-10", "0.50", side("reference", "22.00"), side("north", "24.00"))
 
 fn expect_basis(coop: Cooperative, path: Str, entries: [Text]) {
-  for client in [coop.tom, coop.ada] {
+  for client in [coop.fay.client, coop.tom, coop.ada] {
     expect client.get(path).json_at("basis") == "[{entries.join(",")}]"
   }
 }
@@ -133,5 +134,62 @@ test "only an approved case has a basis, and only when it's asked for by itself"
 
     expect coop.fay.client.get("/measurements/{comparison}").status() == 403
     expect coop.fay.client.get("/probes/{pair.reference}").status() == 404
+  })
+}
+
+test "Gus's probe is left out of Fay's basis, even after he leaves, but not of his or the staff's" {
+  with_pair((coop, pair) => {
+    gus = appoint(coop.admin, "gus", "farmer")
+    orchard = Cooperative { ..coop, fay: gus }.field_probe("orchard")
+    _ = coop.compare((pair.reference, "22"), (orchard, "27"), "2026-06-10")
+    _ = coop.compare((pair.north, "24"), (orchard, "28"), "2026-06-12")
+    (his, hers) =
+      (approve_for_summer(coop, orchard, "-4.7"), approve_for_summer(coop, pair.north, "-0.7"))
+
+    (reference, north) = (side("reference", "22.00"), side("north", "24.00"))
+    into = compared("2026-06-10", "0.50", reference, side("orchard", "27.00"))
+    out_of = compared("2026-06-12", "0.50", side("orchard", "28.00"), north)
+    expect gus.client.get(his).json_at("basis") == "[{l_204},{into}]"
+    for staff in [coop.tom, coop.ada] {
+      expect staff.get(hers).json_at("basis") == "[{l_204},{into},{out_of}]"
+    }
+
+    shown = coop.fay.client.get(hers)
+    expect shown.int_at("basis.size") == 3 and shown.json_at("basis.0") == l_204
+    expect shown.json_at("basis.1") == compared("2026-06-10", "0.50", reference, `{}`)
+    expect shown.json_at("basis.2") == compared("2026-06-12", "0.50", `{}`, north)
+    expect not shown.contains("orchard") and not shown.contains(orchard)
+
+    expect coop.admin.delete("/people/{gus.id}/role").status() == 204
+    expect coop.fay.client.get(hers).body == shown.body
+  })
+}
+
+test "Fay isn't shown the certificate of Gus's probe, or the offset that would give his reading" {
+  with_pair((coop, pair) => {
+    orchard =
+      Cooperative { ..coop, fay: appoint(coop.admin, "gus", "farmer") }.field_probe("orchard")
+    _ = coop.calibrate(orchard, "-1", "2026-12-31", "2026-01-01", "L-777")
+    _ = coop.compare((orchard, "27"), (pair.north, "24"), "2026-06-10")
+    path = approve_for_summer(coop, pair.north, "2")
+    expect coop.tom.get(path).json_at("basis.0") == certified("orchard", "L-777", "-1.00", "0.20")
+
+    certificate = body("'kind':'calibration',{year},'uncertainty':0.20")
+    comparison = compared("2026-06-10", "0.50", `{}`, side("north", "24.00"))
+    expect coop.fay.client.get(path).json_at("basis") == "[{certificate},{comparison}]"
+  })
+}
+
+test "a basis that's read during a withdrawal, a revocation and an acknowledgment is the same" {
+  with_pair((coop, pair) => {
+    comparison = compare_on_june_10(coop, pair)
+    _ = coop.send_readings(pair.north, [("2026-06-02", "06:00", "21")])
+    (path, days) = (approve_for_summer(coop, pair.north, "-1.7"), acknowledgment(["2026-06-02"]))
+    _ = simulate(only: [], () => tasks.map_index(4, i => match i {
+      0 => expect coop.withdraw(comparison).status() == 200
+      1 => expect coop.revoke(path).status() == 201
+      2 => expect coop.fay.client.post("{path}/acknowledge", days).status() == 200
+      else => expect_basis(coop, path, [l_204, june_10])
+    }))
   })
 }

@@ -71,8 +71,8 @@ pub fn case_for(state: State, user_id: Str, id: Str) -> CaseView {
   viewer = access.permit(state, user_id, :see_own_probes)
   found = access.find_case(state, viewer, id)
   var view = CaseView.of(id, found)
+  view.basis = found.approval().map(approval => basis.of(state, viewer, approval.proposal.chain))
   if viewer.sees_everything() {
-    view.basis = found.approval().map(approval => basis.of(state, approval.proposal.chain))
     view.chain = found.approval()?.proposal.chain
     view.review = state.review(found.probe, found.span)
   }
