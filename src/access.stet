@@ -61,3 +61,8 @@ pub spec fn is_hidden(state: State, user_id: Str, probe_id: Str) -> Bool {
   state.roles.row(user_id) is not some(:technician | :agronomist)
     and state.probes.row(probe_id)?.irrigation?.farmer != user_id
 }
+
+// Whether this user mustn't be told the probe's name or numbers, even in a basis.
+pub spec fn is_another_farmers(state: State, user_id: Str, probe_id: Str) -> Bool {
+  is_hidden(state, user_id, probe_id) and state.probes.row(probe_id)?.irrigation is not none
+}

@@ -59,3 +59,41 @@ fn side_view(state: State, viewer: Viewer, side: Side) -> SideView {
   name = access.name_in_basis(state, viewer, side.probe)
   SideView { name, reading: name.map(_ => side.reading) }
 }
+
+// Whether these entries are what this user should be told of the chain.
+pub spec fn tells(entries: [Entry], chain: [Link], state: State, user_id: Str) -> Bool {
+  entries.size == chain.size
+    and every at in 0..chain.size { tells_link(entries[at], chain[at], state, user_id) }
+}
+
+spec fn tells_link(told: Entry, link: Link, state: State, user_id: Str) -> Bool {
+  match (told, state.measurements.row(link.measurement)?.finding) {
+    (:calibration(view), some(:calibration(saved))) => view.valid == saved.valid
+      and view.uncertainty == saved.uncertainty
+      and if access.is_another_farmers(state, user_id, saved.probe) {
+        view.name is none and view.certificate is none and view.offset is none
+      } else {
+        view.name == state.probes.row(saved.probe)?.name
+          and view.certificate == saved.certificate
+          and view.offset == saved.offset
+      }
+    (:comparison(view), some(:comparison(saved))) => view.date == saved.date
+      and view.uncertainty == saved.uncertainty
+      and if link.from == saved.first.probe {
+        tells_side(view.from, saved.first, state, user_id)
+          and tells_side(view.to, saved.second, state, user_id)
+      } else {
+        tells_side(view.from, saved.second, state, user_id)
+          and tells_side(view.to, saved.first, state, user_id)
+      }
+    else => false
+  }
+}
+
+spec fn tells_side(view: SideView, saved: Side, state: State, user_id: Str) -> Bool {
+  if access.is_another_farmers(state, user_id, saved.probe) {
+    view.name is none and view.reading is none
+  } else {
+    view.name == state.probes.row(saved.probe)?.name and view.reading == saved.reading
+  }
+}

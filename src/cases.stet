@@ -48,6 +48,7 @@ fn cases_for(state: State, user_id: Str, filter: Filter, paging: Paging) -> Page
   claim if succeeds {
     every item in result.items {
       not access.is_hidden(state, user_id, item.probe)
+        and item.basis is none
         and item.chain is none
         and item.review is none
     }
@@ -68,6 +69,14 @@ fn show(caller: SignedIn<Text>, request: Request, id: Str) -> CaseView {
 }
 
 pub fn case_for(state: State, user_id: Str, id: Str) -> CaseView {
+  claim if succeeds {
+    match state.cases.row(id)?.approval() {
+      some(approval) => result.basis is some(entries)
+        and basis.tells(entries, approval.proposal.chain, state, user_id)
+      none => result.basis is none
+    }
+  }
+
   viewer = access.permit(state, user_id, :see_own_probes)
   found = access.find_case(state, viewer, id)
   var view = CaseView.of(id, found)
