@@ -89,6 +89,20 @@ pub fn case_for(state: State, user_id: Str, id: Str) -> CaseView {
   view
 }
 
+// Nothing that happens after an approval changes the basis that someone in the same role is shown.
+pub fn basis_never_changes(earlier: State, later: State, user_id: Str, id: Str) -> ProofOnly<Bool> {
+  claim if succeeds { result }
+
+  (was, now) = (case_for(earlier, user_id, id).basis, case_for(later, user_id, id).basis)
+  proof_only(
+    if was is not none
+        and later.keeps_records_of(earlier)
+        and later.roles.row(user_id) == earlier.roles.row(user_id) {
+      now == was
+    }
+  )
+}
+
 fn list_resting(
   caller: SignedIn<Text>,
   request: Request,

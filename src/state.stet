@@ -219,7 +219,24 @@ pub State is saved_state.Stored {
             and zeroes_only_its_days(before.cases, after.cases, revoked)
         }
       }
+
+      // This follows from the rules above, and a basis relies on it.
+      proved require after.keeps_records_of(before)
     }
+  }
+}
+
+// Whether every probe, finding and approval of `earlier` is still there, just as it was. What holds
+// of each change holds of any run of them.
+pub spec fn State.keeps_records_of(self, earlier: State) -> Bool {
+  every id: Text {
+    if earlier.probes.row(id) is some(probe) { @probes.row(id) == probe }
+      and if earlier.measurements.row(id) is some(stored) {
+        @measurements.row(id)?.finding == stored.finding
+      }
+      and if earlier.cases.row(id)?.approval() is some(approval) {
+        @cases.row(id)?.approval() == approval
+      }
   }
 }
 
