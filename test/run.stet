@@ -1,7 +1,7 @@
 // Takes one large case through the built server: a chain of 1,000 probes, and ten years of days
-// whose advice changes, and changes back when it's revoked. Then it asks for the suspects of an
-// ordinary season, and of one that's too much work. Tests of behavior, races and failures go in
-// src/.
+// whose advice changes, and changes back when it's revoked. The farmer reads the whole chain as its
+// basis. Then it asks for the suspects of an ordinary season, and of one that's too much work.
+// Tests of behavior, races and failures go in src/.
 import exec
 import json { Json }
 import random
@@ -94,6 +94,16 @@ fn add_chain(technician: Person, farmer: Person) -> Text {
   last
 }
 
+data Entry { kind: Text }
+data Explained is Json { basis: List<Entry> }
+
+fn check_basis(farmer: Person, case_id: Str) {
+  kinds = farmer.client.get_json<Explained>("/cases/{case_id}").basis.map(entry => entry.kind)
+  expected =
+    List<Text>.filled_by(probe_count, at => if at == 0 { "calibration" } else { "comparison" })
+  if kinds != expected { panic("the basis isn't the whole chain") }
+}
+
 data Suspect { id: Text, certain: Bool }
 data Group { fewest: Int?, suspects: List<Suspect> }
 data Groups is Json { items: List<Group> }
@@ -161,6 +171,7 @@ fn main() {
   // The approval and its days are really on the disk.
   _ = exec.stop(server, :kill, 0s)
   server = start()
+  check_basis(farmer, id)
   acknowledgment = json.object().put("days", days).finish()
   closed = farmer.client.post_json<Case>("/cases/{id}/acknowledge", acknowledgment)
   if closed.status != "closed" { panic("the case didn't close") }
