@@ -48,6 +48,9 @@ id=$(send $technician POST /cases \
   '{"probe":"'$north'","span":{"from":"2026-06-01","through":"2026-08-31"}}' | field id)
 send $agronomist GET /cases/$id
 send $agronomist POST /cases/$id/approve '{"offset":-2,"uncertainty":0.7}'
+
+# The farmer reads the `basis`, which is certificate L-204 and then June 10, and acknowledges.
+send $farmer GET /cases/$id
 send $farmer POST /cases/$id/acknowledge '{"days":["2026-06-02"]}'
 send $farmer GET "/probes/$north/advice?from=2026-06-01&through=2026-06-30"
 ```
@@ -98,7 +101,8 @@ Withdrawing revokes nothing. So if the measurement does have cases, revoke or re
 
 Moisture is in percent, from 0 to 100, with up to two decimal places. An offset is added to a raw
 reading, and an uncertainty is above 0. Dates and times are the farm's own, and a span includes both
-of its ends. *Staff* are technicians and agronomists. A farmer sees only their own probes and cases.
+of its ends. *Staff* are technicians and agronomists. A farmer sees only their own probes and cases,
+and what a case's basis shows of probes that are no farmer's.
 
 | Route | Who | What it does |
 |-|-|-|
@@ -118,7 +122,7 @@ of its ends. *Staff* are technicians and agronomists. A farmer sees only their o
 | `GET /contradictions?from&through&without` | staff | Shows one disagreeing loop from each group of interlocking loops |
 | `GET /suspects?from&through&without` | staff | Names the measurements that may be at fault in each of those groups |
 | `POST /cases` | staff | Opens a case for a probe and a span |
-| `GET /cases?probe&status`, `/cases/:id` | staff, farmer | Shows cases. For one case, staff also get its approved `chain`, and today's verdict as `review` |
+| `GET /cases?probe&status`, `/cases/:id` | staff, farmer | Shows cases. One approved case also has its `basis`. For one case, staff also get its approved `chain`, and today's verdict as `review` |
 | `POST /cases/:id/approve` | agronomist | Applies the `offset`, or gets 409 `no_chain`, `contradicted` or `different_offset`. If `uncertainty` is sent too and isn't the proposal's, it gets 409 `different_uncertainty` |
 | `POST /cases/:id/reject` | agronomist | Ends an open case, with a `reason` |
 | `POST /cases/:id/revoke` | agronomist | Takes an approval back, with a `reason`, or gets 409 `not_approved` or `already_revoked` |
@@ -128,6 +132,15 @@ of its ends. *Staff* are technicians and agronomists. A farmer sees only their o
 A case is `open`, `rejected`, `awaiting_farmer` or `closed`. A list that has a `next` takes it as
 `?cursor=`, and a `limit` of up to 1,000. An error is `{"error": code, "message": text}`. A body may
 be 64 KiB, which is about 1,200 readings, and an acknowledgment may be 2 MB.
+
+A `basis` has an entry for each measurement of the approved chain, from the laboratory to the case's
+probe, and no ids. It stays the same whatever happens after the approval.
+- A `kind` of `calibration` has the probe's `name`, and its `certificate`, `valid`, `offset` and
+  `uncertainty`.
+- A `comparison` has its `date` and `uncertainty`, and the sides `from` and `to`, each with a `name`
+  and a `reading`. `from` is the one nearer the laboratory.
+- **A farmer isn't shown another farmer's probe.** Its side of a comparison is `{}`, and its
+  calibration has only `kind`, `valid` and `uncertainty`. Staff see everything.
 
 Revoking replies 201 with a new case. That has `revokes`, the old case's id, and `revocation`, with
 its `reason`, `changed_days` and `signed`. If it lists any days, it waits for the farmer as an
@@ -172,6 +185,10 @@ A measurement's cases are found by reading through all cases, and each one that'
 against its probe's later approvals. With 9,000 approvals of one probe in use, a page of 100 took
 0.25 s.
 
+A basis isn't paged. For a chain of 5,000 probes with the longest names, it's 2.6 MB and took under
+0.01 s. With such names, a chain of 50,000 was still shown, but at 100,000 the staff's reply, which
+also has `chain` and `review`, ran out of memory and got 507.
+
 ## What's proved, and what isn't
 
 The proofs trust the store. They're about requests that finish, and a server that refused everything
@@ -201,16 +218,26 @@ change as it's saved, and doesn't look back at older rows.
 - A revocation sets the offset to 0 on the days that its approval covers and no later one does. Every
   other day, of every probe, keeps its offset. It lists exactly the days whose advice that changes,
   judged in the same way.
+- No change alters or removes a probe, what a measurement found, or an approval. So long as that
+  holds, a case's basis stays the same for a reader whose role does.
 
 **Proved of what a farmer reads,** trusting each handler to pass on the real caller:
 - Asking for someone else's probe, readings, advice or case gets just the refusal that a made-up id
   does, whatever is stored.
-- The reply about one probe or case depends on no row but that case, its probe and the farmer's role.
+- Apart from a basis, the reply about one probe or case depends on no row but that case, its probe
+  and the farmer's role.
+- A case that's asked for by itself has a basis just when it has an approval, for staff too. That has
+  the approved chain's measurements in order, with the stored names and values, and each comparison
+  starts from the side that the chain does. No page of `/cases` has one.
+- A basis leaves out just the names, readings, certificates and offsets of other farmers' probes.
+  With the case itself the same, the reply doesn't depend on those, or on any row but the chain's
+  measurements and probes.
 - A case's view has the offset, uncertainty and changed days of the approval that it was made from.
   A revocation's has its changed days, and is `awaiting_farmer` until any are acknowledged.
 - No page of probes or cases has someone else's on it.
 - This says nothing of how long a reply takes. An approved offset and its uncertainty do come from
-  comparisons with other people's probes, and the farmer is meant to see those two numbers.
+  comparisons with other people's probes, and the farmer is meant to see those two numbers. A basis
+  also shows where such a probe is in the chain, and its measurements' dates and uncertainties.
 
 **Proved of the arithmetic:**
 - The offset that's worked out for a day is 0, or that of an approval that covers it and hasn't been
@@ -259,6 +286,8 @@ were wrong, the request would get 500 and save nothing.
 - That a farmer's cursors and page sizes, their own readings and advice, and the refusals of writes
   and of staff's routes don't depend on another farmer's data. Every route but those for joining and
   logging in and out is asked before and after that data changes, and has to reply the same.
+- How a basis is written as JSON, and that a farmer gets no `chain` beside it. That the replies to
+  approving and acknowledging, and a measurement's cases, have no basis.
 - That an approval is refused if the agronomist names another offset or uncertainty, and that a
   refused batch names the right reading.
 - Who may record what, that the farmer has to name exactly the listed days, and the other replies.
