@@ -203,47 +203,51 @@ change as it's saved, and doesn't look back at older rows.
 - Only an agronomist revokes, in their own name. Only an approval is revoked, once and for good, and
   together with a new case for its probe and span. Its approval, chain and status stay as they were.
 - A case that lists changed days, even a revocation, is closed only by its probe's farmer.
-- An approved chain runs unbroken from the laboratory to the probe, through stored measurements that
-  haven't been withdrawn, with the values, uncertainties and dates that were recorded. The offset
-  and its uncertainty are their sums. Its calibration covers the whole span, and the day of each
-  of its comparisons. This rests on the first check below.
+- An approved chain runs unbroken from the laboratory to the probe, with the values, uncertainties
+  and dates that were recorded. None of its measurements had been withdrawn when it was approved,
+  though one may be later. The offset and its uncertainty are their sums. Its calibration covers the
+  whole span, and the day of each of its comparisons. This rests on the first check below.
 
 **Proved for every route,** and not checked again as it's saved:
 - No offset is approved while a loop disagrees that shares a measurement with any chain to its probe.
   That covers every stored measurement that overlaps the span and hasn't been withdrawn. A chain or
   a loop passes no probe twice. This rests on the second and third checks below.
 - An approval lists exactly the days in its span whose advice it changes, once each and in order,
-  with the right `was` and `now`. That's judged by each day's driest stored reading, and the offset
-  of the latest earlier approval that covers it, or 0 if that has been revoked.
+  with the right `was` and `now`. That's judged by each day's driest reading and its offset at the
+  moment of approval. A reading that arrives later adds no day to the list.
 - A revocation sets the offset to 0 on the days that its approval covers and no later one does. Every
   other day, of every probe, keeps its offset. It lists exactly the days whose advice that changes,
   judged in the same way.
-- No change alters or removes a probe, what a measurement found, or an approval. So long as that
-  holds, a case's basis stays the same for a reader whose role does.
+- Nothing that happens after an approval changes the basis that someone is shown, unless their own
+  role changes.
 
 **Proved of what a farmer reads,** trusting each handler to pass on the real caller:
 - Asking for someone else's probe, readings, advice or case gets just the refusal that a made-up id
   does, whatever is stored.
-- Apart from a basis, the reply about one probe or case depends on no row but that case, its probe
-  and the farmer's role.
-- A case that's asked for by itself has a basis just when it has an approval, for staff too. That has
-  the approved chain's measurements in order, with the stored names and values, and each comparison
-  starts from the side that the chain does. No page of `/cases` has one.
-- A basis leaves out just the names, readings, certificates and offsets of other farmers' probes.
-  With the case itself the same, the reply doesn't depend on those, or on any row but the chain's
-  measurements and probes.
-- A case's view has the offset, uncertainty and changed days of the approval that it was made from.
-  A revocation's has its changed days, and is `awaiting_farmer` until any are acknowledged.
 - No page of probes or cases has someone else's on it.
-- This says nothing of how long a reply takes. An approved offset and its uncertainty do come from
-  comparisons with other people's probes, and the farmer is meant to see those two numbers. A basis
-  also shows where such a probe is in the chain, and its measurements' dates and uncertainties.
+- `GET /cases/:id` has a basis just when the case has an approval, and `/cases` never has one. It
+  shows the approved chain's measurements in order, with the names and values that were recorded,
+  and with `from` nearer the laboratory. This holds for staff too.
+- A farmer's basis leaves out the names, readings, certificates and offsets of other farmers' probes,
+  and nothing else. It does show where such a probe is in the chain, and its measurements' dates and
+  uncertainties.
+- Outside the basis, the reply to `GET /probes/:id` or `/cases/:id` is made from nothing but that
+  probe, that case and the farmer's role. But a stored case includes its `chain`, which can have a
+  neighbor's probe ids, calibration offset and differences in readings. **That a farmer isn't sent
+  the `chain` is only tested.** They're meant to see its totals, the offset and its uncertainty.
+- The function that prepares a case for a reply copies its approved offset, uncertainty and changed
+  days faithfully. It does the same for a revocation's days, and calls the revocation
+  `awaiting_farmer` until any are acknowledged. That the routes send those on unchanged, and that an
+  approved case shows the right `status`, is only tested.
+
+None of that covers what a farmer could learn from how long a reply takes.
 
 **Proved of the arithmetic:**
-- The offset that's worked out for a day is 0, or that of an approval that covers it and hasn't been
-  revoked.
+- A day's offset is that of the latest approval that covers it. It's 0 if there's none, or if that
+  one has been revoked.
 - If each measurement is as good as it says, and the probes didn't drift during the span, no loop
-  disagrees, and the true offset is within the uncertainty of any chain that passes the check below.
+  disagrees, and the true offset is within the uncertainty of the one that's proposed. That rests on
+  the first check below.
 - A loop that blocks a proposal is made of the span's measurements, and really does disagree. That
   rests on the third check below.
 
@@ -286,8 +290,8 @@ were wrong, the request would get 500 and save nothing.
 - That a farmer's cursors and page sizes, their own readings and advice, and the refusals of writes
   and of staff's routes don't depend on another farmer's data. Every route but those for joining and
   logging in and out is asked before and after that data changes, and has to reply the same.
-- How a basis is written as JSON, and that a farmer gets no `chain` beside it. That the replies to
-  approving and acknowledging, and a measurement's cases, have no basis.
+- How a basis is written as JSON. That the replies to approving and acknowledging, and a
+  measurement's cases, have no basis.
 - That an approval is refused if the agronomist names another offset or uncertainty, and that a
   refused batch names the right reading.
 - Who may record what, that the farmer has to name exactly the listed days, and the other replies.
