@@ -2,7 +2,7 @@
 import settings
 import server/members
 import server/saved_state
-import server/scenarios { TestClient, anonymous, run_command, send_sigterm, start }
+import server/scenarios { TestClient, anonymous, move_clock, run_command, send_sigterm, start }
 import ./cooperative { appoint, join, logged_in }
 import ./main as server
 import ./state { admin_rank, database }
@@ -67,8 +67,8 @@ test "a former administrator keeps their role until it's taken away, and can't t
 }
 
 // What GET /people gives each of them, once they've logged in with their first password.
-fn listings(names: [Str]) -> List<Int> {
-  names.map(name => logged_in(name).get("/people").status())
+fn listings(people: [Str]) -> List<Int> {
+  people.map(name => logged_in(name).get("/people").status())
 }
 
 test "starting with a member's name or with none changes nothing, not even a password" {
@@ -84,5 +84,52 @@ test "starting with a member's name or with none changes nothing, not even a pas
 
     start(named("chief"))
     expect listings(["chief", "boss", "admin", "fay"]) == [200, 403, 403, 403]
+  })
+}
+
+// Only the first is a member to begin with.
+const names: List<Text> = ["admin", "ann", "bo", "cy"]
+type Who = Int where 0 <= it < 4
+
+type Step =
+  | starts_as(Who)
+  | starts_unnamed
+  | earlier_release_adds(Who)
+  | joins(Who)
+  | sets_clock_back
+
+type Steps = List<Step> where it.size <= 6
+
+test "whatever the starts and joins, only the administrator who was added last is in control" (
+  steps: Steps,
+) {
+  with_admin(first => {
+    var sessions = Map.of_pairs([(names[0], first)]), last_added = copy names[0]
+    role = "/people/{join("spare").id}/role"
+    for step in steps {
+      match step {
+        :starts_as(who) => start(named(names[who]))
+        :starts_unnamed => start(named(""))
+        :earlier_release_adds(who) => {
+          add_beside_the_others(names[who])
+          start(named(""))
+        }
+        :joins(who) => if not sessions.has(names[who]) {
+          sessions[names[who]] = join(names[who]).client
+        }
+        :sets_clock_back => move_clock(-1h)
+      }
+
+      if step is :starts_as(who) | :earlier_release_adds(who) and not sessions.has(names[who]) {
+        last_added = names[who]
+        sessions[last_added] = logged_in(last_added)
+      }
+
+      for name, client in sessions {
+        replies = [client.get("/people"), client.put(role, agronomist), client.delete(role)]
+        expect replies.map(reply => reply.status())
+          == if name == last_added { [200, 204, 204] } else { [403, 403, 403] }
+      }
+    }
   })
 }
