@@ -33,6 +33,7 @@
 14. What a basis shows comes from the chain that was approved, in its order, with the values as they
     were recorded.
 15. Nothing that happens after an approval changes its basis.
+16. Only the administrator who was added last can list members or change a role.
 
 ## Other rules
 ### Evidence
@@ -107,5 +108,8 @@
   A neighbor's probe stays out of a farmer's basis even after that neighbor has left.
 - The administrator may give themselves a role, so one person could record evidence and then approve
   it.
+- Earlier releases saved only the clock's time of adding an administrator. So of several that they
+  left, the one with the latest time stays, which is the wrong one if the clock was set back past the
+  other's. Starting with a new name puts that right.
 - Accounts aren't deleted, and there's no way to change or reset a password. Someone who leaves loses
   their role.

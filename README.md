@@ -97,6 +97,20 @@ Withdrawing revokes nothing. So if the measurement does have cases, revoke or re
 - **A mistake that's on no loop can't be found,** since nothing disagrees with it. Nor can one
   that's within the uncertainty of every loop that it's on.
 
+### Replacing the administrator
+
+Only the administrator who was added last can list members or change a role, even in data that had
+several. Each earlier one is an ordinary member, with old tokens too, and keeps any role until it's
+taken away. **Starting with a name that a member already has, or with none, changes nothing, not even
+a password.** So if the administrator has left, or their password has leaked:
+
+1. Restart with an `ADMIN_NAME` that no member has, even in other capitals, and a new
+   `ADMIN_PASSWORD` of at least 8 characters.
+2. Log in under that name, and check that `GET /people` gets 200. If the name was taken or the
+   password was refused, the log has a warning, and the old administrator is still in control.
+3. Take away the old account's role with `DELETE /people/:id/role`, since its password and tokens
+   still work. Check everyone else's role too, as whoever had that account could hand them out.
+
 ## Routes
 
 Moisture is in percent, from 0 to 100, with up to two decimal places. An offset is added to a raw
@@ -275,6 +289,8 @@ were wrong, the request would get 500 and save nothing.
 - A new approval sorts after its probe's earlier ones, so that it's the one that applies.
 
 **Only tested:**
+- That the administrator who was added last is the only one, over generated starts and joins, and
+  with crashes and disk faults during a start.
 - That a chain is found whenever there is one, that it's the least uncertain, that a loop off to one
   side blocks nothing, and that `/contradictions` shows a loop from each group that disagrees. These
   are compared with trying every chain and loop of small generated networks.

@@ -3,9 +3,11 @@ import error
 import json { Json }
 import server/http { Anyone, NoLimit, Request, Response, SignedIn, Staff }
 import server/members
+import server/rules
+import server/saved_state { Draft, Tx }
 import server/verbs { Verbs }
 import ./api { Page, Paging }
-import ./state { database, Role }
+import ./state { admin_rank, database, Role }
 
 pub fn add_routes(edit router: http.Router<Text>) {
   router.write("POST /logout", log_out)
@@ -18,6 +20,39 @@ pub fn add_routes(edit router: http.Router<Text>) {
     group.write("POST /join", join)
     group.write("POST /login", log_in)
   })
+}
+
+// Leaves the administrator who was added last as the only one. Call it before serving.
+pub fn settle_administrator() {
+  members.add_admin_from_env_with(
+    "ADMIN_NAME",
+    "ADMIN_PASSWORD",
+    database,
+    admin_rank,
+    (Draft { tx, .. }, added) => demote_all_but(edit tx, added.id),
+  )
+
+  // An earlier release may have left several. All that tells their order is their ids, which follow
+  // the clock.
+  if administrators(database.members()) is [_, .., last] {
+    database.change(rules.no_caller(), (_, tx) => {
+      tx.allow_when_full()
+      demote_all_but(edit tx, last)
+    })
+  }
+}
+
+// Their ids, in order.
+fn administrators(everyone: members.Members) -> List<Text> {
+  everyone.list().items.filter(member => member.role >= admin_rank).map(member => member.id)
+}
+
+fn demote_all_but(edit tx: Tx, kept: Str) {
+  for id in administrators(tx.members) {
+    if id != kept {
+      members.set_role(edit tx, id, 0, members.allowed_by_app(), database)
+    }
+  }
 }
 
 // server/members limits the rate of these two itself.

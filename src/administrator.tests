@@ -87,6 +87,16 @@ test "starting with a member's name or with none changes nothing, not even a pas
   })
 }
 
+test "a new administrator takes over even if the clock has been set back" {
+  with_admin(_ => {
+    move_clock(-1h)
+    for given in [named("boss"), named("admin")] {
+      start(given)
+      expect listings(["boss", "admin"]) == [200, 403]
+    }
+  })
+}
+
 // Only the first is a member to begin with.
 const names: List<Text> = ["admin", "ann", "bo", "cy"]
 type Who = Int where 0 <= it < 4
@@ -105,6 +115,7 @@ test "whatever the starts and joins, only the administrator who was added last i
 ) {
   with_admin(first => {
     var sessions = Map.of_pairs([(names[0], first)]), last_added = copy names[0]
+    var is_clock_behind_them = false
     role = "/people/{join("spare").id}/role"
     for step in steps {
       match step {
@@ -117,12 +128,20 @@ test "whatever the starts and joins, only the administrator who was added last i
         :joins(who) => if not sessions.has(names[who]) {
           sessions[names[who]] = join(names[who]).client
         }
-        :sets_clock_back => move_clock(-1h)
+        :sets_clock_back => {
+          move_clock(-1h)
+          is_clock_behind_them = true
+        }
       }
 
       if step is :starts_as(who) | :earlier_release_adds(who) and not sessions.has(names[who]) {
-        last_added = names[who]
-        sessions[last_added] = logged_in(last_added)
+        sessions[names[who]] = logged_in(names[who])
+
+        // An earlier release saved nothing but the clock's time to show who came last.
+        if step is :starts_as(_) or not is_clock_behind_them {
+          last_added = names[who]
+          is_clock_behind_them = false
+        }
       }
 
       for name, client in sessions {
@@ -131,5 +150,15 @@ test "whatever the starts and joins, only the administrator who was added last i
           == if name == last_added { [200, 204, 204] } else { [403, 403, 403] }
       }
     }
+  })
+}
+
+test "whatever fails as an administrator is replaced, the server never serves two" {
+  with_admin(admin => {
+    simulate(() => start(named("boss")))
+    is_replaced = admin.get("/people").status() == 403
+    login = anonymous().post("/login", "name=boss&password=boss+long+secret", :form)
+    expect login.status() == if is_replaced { 200 } else { 401 }
+    if is_replaced { expect logged_in("boss").get("/people").status() == 200 }
   })
 }
