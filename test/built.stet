@@ -28,7 +28,7 @@ pub data Saved is Json { id: Text }
 data Session is Json { id: Text, token: Text }
 pub data Case is Json { id: Text, status: Text }
 pub data Recorded is Json { added: Int }
-pub data Reading is Json { date: Date, time: Text, value: Int }
+pub data Reading is Json { date: Date, time: Text, value: F64 }
 pub data Person { id: Text, client: web.Client }
 
 pub fn enter(route: Str, name: Str) -> Person {
