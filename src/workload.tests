@@ -2,13 +2,16 @@
 // test, CPU time is counted in calls and loop passes, so these don't depend on the machine.
 import random
 import tasks
-import time { Date }
+import time { Date, TimeOfDay }
+import ./advice { ChangedDay }
 import ./case { Approval, Case }
 import ./chains { Proposal }
 import ./links { Link, laboratory }
 import ./measures { Percent, Span }
 import ./meshes
-import ./records { Calibration, Comparison, Finding, Measurement, Side, Signature }
+import ./records {
+  Calibration, Comparison, Finding, Irrigation, Measurement, Probe, Side, Signature,
+}
 import ./remedies
 import ./review
 import ./samples { day, days, measured, span }
@@ -48,7 +51,7 @@ test "a review's work doesn't grow with comparisons outside its span, or with ex
   ends: [DayOfMonth; 2],
   strays: Strays,
 ) {
-  reviewed = days(min(ends[0], ends[1]), max(ends[0], ends[1]))
+  reviewed = between(ends)
   var stored = State {}
   record(edit stored, calibration(days(1, 31)))
   record(edit stored, comparison(day(ends[0])))
@@ -167,4 +170,69 @@ test "an approval that has been replaced isn't compared with all the later ones"
 
   first = stored.cases.get("0") else panic("it was just added")
   with_cpu_limit(50us, () => { expect stored.dates_corrected_by(first) == [] })
+}
+
+// An approval that has a long chain, and perhaps a long list of changed days too.
+data Bulky { ends: [DayOfMonth; 2], lists_days: Bool, is_revoked: Bool }
+type History = List<Bulky> where it.size <= 4
+
+const bulk = 2_000
+
+// The limits are less than it takes to copy or to go through just one of those.
+test "a probe's advice, approvals and revocations take no more work for its other cases' size" (
+  earlier: History,
+  ends: [DayOfMonth; 2],
+  later: History,
+) {
+  var stored = State {}
+  irrigation = Irrigation { farmer: "fay", threshold: 20 }
+  stored.probes.insert("a", Probe { name: "a", irrigation })
+  for number in ends {
+    stored.readings.put(("a", day(number), TimeOfDay.from_ms_since_midnight(0)), 19.5)
+  }
+
+  for other in earlier { add_bulky(edit stored, other) }
+  own = add_approved(edit stored, between(ends), chain_size: 1)
+  for other in later { add_bulky(edit stored, other) }
+
+  tasks.isolated(limits: tasks.Limits { cpu: :total(50us), memory: 8 * bulk }, () => {
+    expect stored.days("a", days(1, 31)).size == Set.of(ends).size
+    expect stored.days_changed_by(own, 1).size <= 2
+    expect stored.days_changed_by_revoking(own).size <= 2
+    expect stored.dates_corrected_by(own).size <= later.size + 1
+  })
+}
+
+fn between(ends: [DayOfMonth; 2]) -> Span { days(min(ends[0], ends[1]), max(ends[0], ends[1])) }
+
+fn add_bulky(edit stored: State, other: Bulky) {
+  day_count = if other.lists_days { bulk } else { 0 }
+  revoked_by: Text? = if other.is_revoked { "its revocation" } else { none }
+  _ = add_approved(edit stored, between(other.ends), bulk, day_count, revoked_by)
+}
+
+// Saves a case as the latest approval of probe "a".
+fn add_approved(
+  edit stored: State,
+  dates: Span,
+  chain_size: Size,
+  day_count: Size = 0,
+  revoked_by: Text? = none,
+) -> Case {
+  (id, signed) = (stored.cases.size().zero_pad(4), Signature { by: "ada", at: Moment.epoch() })
+  chain = List.filled(chain_size, measured(laboratory, "a", 0, 0.2))
+  var added = Case { probe: "a", span: dates, opened: signed, revoked_by }
+  added.approve(Approval {
+    proposal: Proposal { offset: 1, uncertainty: 0.2, chain },
+    changed_days: List.filled(day_count, ChangedDay {
+      date: dates.from,
+      was: :irrigate,
+      now: :hold,
+    }),
+    signed,
+    sequence: id,
+  })
+
+  stored.cases.insert(id, added)
+  added
 }
