@@ -34,6 +34,8 @@
     were recorded.
 15. Nothing that happens after an approval changes its basis.
 16. Only the administrator who was added last can list members or change a role.
+17. The length of a probe's other approved chains never stops me from reading its advice, or from
+    revoking or replacing its offset.
 
 ## Other rules
 ### Evidence

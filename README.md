@@ -183,8 +183,13 @@ spans that its offset still corrects.
 All data is held in memory as well as on disk. With 5,000 probes, 100,000 comparisons and a million
 readings of one probe in one span, the server used 220 MB, and an approval took about 0.35 s. One
 that needs over about a second is refused with 422, and has to be split into shorter spans.
-Comparisons outside the span add nothing to that time. An approval also loads its probe's earlier
-ones, and is refused with 413 once their chains come to about a million links in all.
+Comparisons outside the span add nothing to that time.
+
+The length of a probe's other approved chains adds nothing to the work of its advice, an approval or
+a revocation. Their number adds a little: with 10,000, each of those took about 0.01 s. But every
+approval keeps its chain for good, and a million links in all take about 260 MB. **Once the data
+fills three quarters of the server's memory, writes get 507, and that includes revocations.** Advice
+can still be read. Restart with more memory, or a higher `STET_MEMORY` if that's what limits it.
 
 A revocation takes about 0.12 s for each million of its probe's readings in the span. It has the same
 second to work in, which is enough for at least 6 million, and its span can't be split.
@@ -300,6 +305,8 @@ were wrong, the request would get 500 and save nothing.
   withdrawal, over generated comparisons.
 - That a review's work is in proportion to the span's measurements, on generated networks with long
   loops, and doesn't grow with comparisons on other dates.
+- That the work of a probe's advice, approvals and revocations doesn't grow with its other cases'
+  chains or changed days, over generated cases, and on the built server with 300 chains of 4,990.
 - That the advice and the changed days reach the farmer's replies, and `applies` reaches the
   staff's. Those are compared with a plain calendar, over generated readings, approvals, revocations
   and restarts.

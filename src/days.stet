@@ -37,7 +37,6 @@ pub fn State.days_changed_by_revoking(self, found: Case) -> List<ChangedDay> {
   approval = found.approval() else panic("only an approval is revoked")
   irrigation = @probe_of(found).irrigation else return []
 
-  // This comes first, since loading the probe's approvals may take all of a request's memory.
   days = @days(found.probe, found.span)
   replaced = @spans_approved_after(found.probe, approval.sequence)
   applied = days.filter(day => not replaced.any(span => span.from <= day.date <= span.through))
@@ -121,7 +120,7 @@ fn State.spans_approved_after(self, probe: Str, sequence: Str) -> List<Span> {
       }
     }
 
-    spans.push(row.value().span)
+    spans.push(row.read(later => later.span))
   }
 
   spans
@@ -183,42 +182,61 @@ fn State.driest(self, probe: Str, span: Span) -> Map<Date, Moisture> {
 // What the keys of one day's readings begin with.
 fn whole_day(probe: Str, date: Date) -> store.Prefix<ReadingKey> { (probe, date) }
 
-// The probe's approved cases, oldest first. A revoked one stays, so that what it replaced doesn't
-// come back.
-fn State.corrections(self, probe: Str) -> List<Case> {
+// All that a day's offset needs of an approved case. Its chain and its changed days can be long,
+// and a probe may have any number of cases, so they aren't copied.
+data Correction { span: Span, offset: Percent }
+
+// A revoked one counts as 0, so that what it replaced doesn't come back.
+fn Correction.of(approved: Case) -> Correction {
+  approval = approved.approval() else panic("only approved cases are in the index")
+  Correction {
+    span: approved.span,
+    offset: if approved.revoked_by is none { approval.proposal.offset } else { 0 },
+  }
+}
+
+// The probe's approvals, oldest first.
+fn State.corrections(self, probe: Str) -> List<Correction> {
   claim every date: Date {
     is_current_offset(offset_on(result, date), @cases, probe, date)
-  } by {
-    last_one_is_latest(result, @cases, probe, date)
   }
 
-  rows = @cases.all_by(it => it.approved).under(probe).values()
+  ids = @cases.all_by(it => it.approved).under(probe).keys()
   prove every id: Text {
     if @cases.row(id) is some(row) and row.probe == probe and row.approval() is not none {
-      rows.has(row)
+      ids.has(id)
     }
   }
 
-  prove every row in rows {
-    any id: Text { @cases.row(id) == row }
+  prove every id in ids {
+    @cases.row(id) is some(row) and row.probe == probe and row.approval() is not none
   }
 
-  prove every row in rows { row.probe == probe and row.approval() is not none }
-  prove every j in 0..rows.size {
+  prove every j in 0..ids.size {
     every i in 0..j {
-      if rows[i].approval() is some(earlier) and rows[j].approval() is some(later) {
+      if @cases.row(ids[i])?.approval() is some(earlier)
+          and @cases.row(ids[j])?.approval() is some(later) {
         earlier.sequence <= later.sequence
       }
     }
   }
 
-  rows
+  found = ids.map(id => @cases.read(id, Correction.of) else panic("a case is never removed"))
+  prove every at in 0..ids.size {
+    @cases.row(ids[at]) is some(row) and found[at] == Correction.of(row)
+  }
+
+  prove every date: Date {
+    is_current_offset(offset_on(found, date), @cases, probe, date)
+  } by {
+    last_one_is_latest(ids, found, @cases, probe, date)
+  }
+
+  found
 }
 
-fn offset_on(corrections: [Case], date: Date) -> Percent {
-  latest = corrections.last_where(each => each.span.from <= date <= each.span.through) else return 0
-  if latest.revoked_by is not none { return 0 }
-  latest.approval()?.proposal.offset else panic("only approved cases are in the index")
+fn offset_on(corrections: [Correction], date: Date) -> Percent {
+  corrections.last_where(each => each.span.from <= date <= each.span.through)?.offset else 0
 }
 
 spec fn are_changed_days(
@@ -395,26 +413,37 @@ pub proof fn corrected_dates_match_the_advice(
   }
 }
 
-proof fn last_one_is_latest(rows: [Case], cases: Cases, probe: Str, date: Date) {
+proof fn last_one_is_latest(
+  ids: [Text],
+  corrections: [Correction],
+  cases: Cases,
+  probe: Str,
+  date: Date,
+) {
   require every id: Text {
     if cases.row(id) is some(row) and row.probe == probe and row.approval() is not none {
-      rows.has(row)
+      ids.has(id)
     }
   }
 
-  require every row in rows {
-    row.probe == probe and row.approval() is not none and any id: Text { cases.row(id) == row }
+  require corrections.size == ids.size
+  require every at in 0..ids.size {
+    cases.row(ids[at]) is some(row)
+      and row.probe == probe
+      and row.approval() is not none
+      and corrections[at] == Correction.of(row)
   }
 
-  require every j in 0..rows.size {
+  require every j in 0..ids.size {
     every i in 0..j {
-      if rows[i].approval() is some(earlier) and rows[j].approval() is some(later) {
+      if cases.row(ids[i])?.approval() is some(earlier)
+          and cases.row(ids[j])?.approval() is some(later) {
         earlier.sequence <= later.sequence
       }
     }
   }
 
-  claim is_current_offset(offset_on(rows, date), cases, probe, date)
+  claim is_current_offset(offset_on(corrections, date), cases, probe, date)
 }
 
 // The store sorts a date by its day number.
