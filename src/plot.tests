@@ -1,6 +1,6 @@
 // A scene that several tests begin from. A reference is certified for 2026, and Fay has three
 // probes. In the same soil the reference reads 22, north 24, south 23 and east 21.
-import ./cooperative { Cooperative, with_cooperative }
+import ./cooperative { Cooperative, body, with_cooperative }
 
 pub const june_to_august = "from=2026-06-01&through=2026-08-31"
 
@@ -45,4 +45,17 @@ pub fn Plot.proposal(self, initial: Str) -> Text {
 // Opens a case for north, and returns its path.
 pub fn Plot.open_case(self, from: Str = "2026-06-01", through: Str = "2026-08-31") -> Text {
   @coop.open_case(@probes["N"], from, through)
+}
+
+// Spans of 2026, as JSON.
+pub fn dates(spans: [(Str, Str)]) -> Text {
+  items = spans.map(((from, through)) => body("'from':'2026-{from}','through':'2026-{through}'"))
+  "[{items.join(",")}]"
+}
+
+// Approves a case for north, and returns its path.
+pub fn approved(plot: Plot, offset: Str, from: Str = "06-01", through: Str = "08-31") -> Text {
+  path = plot.open_case("2026-{from}", "2026-{through}")
+  expect plot.coop.approve(path, offset).status() == 200
+  path
 }

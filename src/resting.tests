@@ -1,7 +1,7 @@
 // Finding the offsets that rest on a measurement, through the real server.
 import server/scenarios { kill, start }
-import ./cooperative { Cooperative, acknowledgment, body, join }
-import ./plot { Plot, june_to_august, with_plot }
+import ./cooperative { Cooperative, acknowledgment, join }
+import ./plot { approved, dates, june_to_august, with_plot }
 
 with scenarios
 
@@ -11,18 +11,6 @@ fn resting_on(coop: Cooperative, measurement: Str) -> List<(Text, Text)> {
   List.filled_by(reply.int_at("items.size"), at => {
     ("/cases/" + reply.text_at("items.{at}.id"), reply.json_at("items.{at}.applies"))
   })
-}
-
-fn dates(spans: [(Str, Str)]) -> Text {
-  items = spans.map(((from, through)) => body("'from':'2026-{from}','through':'2026-{through}'"))
-  "[{items.join(",")}]"
-}
-
-// Approves a case for north, and returns its path.
-fn approved(plot: Plot, offset: Str, from: Str = "06-01", through: Str = "08-31") -> Text {
-  path = plot.open_case("2026-{from}", "2026-{through}")
-  expect plot.coop.approve(path, offset).status() == 200
-  path
 }
 
 test "a case is listed with the dates that no later approval has taken, until it's revoked" {

@@ -1,6 +1,7 @@
 // Taking back an approval, through the real server.
 import server/scenarios { Reply, kill, start }
 import ./cooperative { Cooperative, acknowledgment, appoint, body }
+import ./plot { approved, dates, june_to_august, with_plot }
 import ./summer { Summer, with_summer }
 
 with scenarios
@@ -19,8 +20,8 @@ const corrected: List<Text> = ["-2.00 irrigate", "-2.00 hold", "-2.00 irrigate",
 const june_2 = "2026-06-02"
 const july_5 = "2026-07-05"
 
-fn changes(dates: [Str], was: Str = "irrigate", now: Str = "hold") -> Text {
-  "[{dates.map(date => body("'date':'{date}','was':'{was}','now':'{now}'")).join(",")}]"
+fn changes(days: [Str], was: Str = "irrigate", now: Str = "hold") -> Text {
+  "[{days.map(date => body("'date':'{date}','was':'{was}','now':'{now}'")).join(",")}]"
 }
 
 fn path_of(created: Reply) -> Text { "/cases/" + created.text_at("id") }
@@ -185,5 +186,48 @@ test "a revoked case that was waiting can still be acknowledged, and stays revok
       and closed.text_at("revoked_by") == revoked.text_at("id")
     expect fay.get(path_of(revoked)).text_at("status") == "awaiting_farmer"
     expect advised(coop, summer) == uncorrected
+  })
+}
+
+test "the reply to revoking says whether it took the offset out of use, and no other reply does" {
+  with_plot((coop, plot) => {
+    (north, fay) = (plot.probes["N"], coop.fay.client)
+    _ = plot.compare("RN")
+    _ = coop.send_readings(north, [(june_2, "06:00", "21")])
+    (a, b) = (approved(plot, "-2"), approved(plot, "-2"))
+
+    first = coop.revoke(a)
+    expect first.status() == 201 and first.text_at("status") == "closed"
+    expect first.json_at("revocation.changed_days") == "[]" and first.json_at("cleared") == "[]"
+    expect fay.get("/probes/{north}/advice?{june_to_august}").text_at("items.0.advice")
+      == "irrigate"
+
+    second = coop.revoke(b)
+    expect second.text_at("status") == "awaiting_farmer"
+    expect second.json_at("revocation.changed_days") == changes([june_2])
+    expect second.json_at("cleared") == `[{"from":"2026-06-01","through":"2026-08-31"}]`
+
+    closed = fay.post("{path_of(second)}/acknowledge", acknowledgment([june_2]))
+    expect closed.status() == 200 and not closed.contains("cleared")
+    for path in ["/cases", a, b, path_of(first), path_of(second)] {
+      for shown in [coop.ada.get(path), fay.get(path)] {
+        expect shown.status() == 200 and not shown.contains("cleared")
+      }
+    }
+  })
+}
+
+test "a revocation clears the dates that no later approval took, even with no readings" {
+  with_plot((coop, plot) => {
+    for date in ["2026-06-10", "2026-07-10"] { _ = plot.compare("RN", date: date) }
+    (a, b) = (approved(plot, "-2"), approved(plot, "-2", "07-01", "07-31"))
+    if each(false, true) {
+      expect coop.revoke(b).json_at("cleared") == dates([("07-01", "07-31")])
+    }
+
+    revoked = coop.revoke(a)
+    expect revoked.text_at("status") == "closed"
+      and revoked.json_at("revocation.changed_days") == "[]"
+    expect revoked.json_at("cleared") == dates([("06-01", "06-30"), ("08-01", "08-31")])
   })
 }

@@ -73,7 +73,7 @@ fn People.check_advice(self, probe: Str, watered: [Date]) {
 
 data ChangedDay { date: Date, was: Text, now: Text }
 data Revocation { changed_days: List<ChangedDay> }
-data Revoked is Json { revocation: Revocation }
+data Revoked is Json { revocation: Revocation, cleared: List<Span> }
 
 fn People.check_revoking(self, probe: Str, id: Str) {
   @check_advice(probe, [])
@@ -83,6 +83,7 @@ fn People.check_revoking(self, probe: Str, id: Str) {
     panic("the revocation lists the wrong days")
   }
 
+  if revoked.cleared != [summer] { panic("the revocation cleared the wrong dates") }
   @check_advice(probe, [day(6, 2)])
 }
 
