@@ -232,16 +232,20 @@ fn expect_shown(fay: TestClient, path: Str, decision: Str, before: [ModelDay], a
   }
 }
 
+// The days that have their offset from this case, as spans in JSON.
+fn spans_from(path: Str, calendar: [ModelDay]) -> Text {
+  runs = calendar.chunks_by(day => day.source == path).filter(run => run[0].source == path)
+  spans = runs.map(run => body("'from':'{run[0].date}','through':'{run[run.size - 1].date}'"))
+  "[{spans.join(",")}]"
+}
+
 // Checks that the certificate of each case in `approved` lists just the days that it corrects.
 fn expect_resting(ada: TestClient, approved: [Text], calendar: [ModelDay]) {
   for path in approved {
-    runs = calendar.chunks_by(day => day.source == path).filter(run => run[0].source == path)
-    spans = runs.map(run => body("'from':'{run[0].date}','through':'{run[run.size - 1].date}'"))
+    spans = spans_from(path, calendar)
     listed = ada.get("/measurements/{ada.get(path).text_at("chain.0.measurement")}/cases")
-    expect listed.int_at("items.size") == if spans.is_empty() { 0 } else { 1 }
-    if not spans.is_empty() {
-      expect listed.json_at("items.0.applies") == "[{spans.join(",")}]"
-    }
+    expect listed.int_at("items.size") == if spans == "[]" { 0 } else { 1 }
+    if spans != "[]" { expect listed.json_at("items.0.applies") == spans }
   }
 }
 
@@ -278,7 +282,9 @@ test "the advice and the days that Fay is shown agree with a plain calendar" (ro
       for pick in round.revokes {
         if standing.is_empty() { break }
         revoked = standing.remove(Int(pick) % standing.size)
-        revocation = "/cases/" + coop.revoke(revoked).text_at("id")
+        reply = coop.revoke(revoked)
+        expect reply.json_at("cleared") == spans_from(revoked, model)
+
         before_revocation = copy model
         for edit day in model {
           if day.source != revoked { continue }
@@ -286,7 +292,7 @@ test "the advice and the days that Fay is shown agree with a plain calendar" (ro
           day.source = none
         }
 
-        expect_shown(fay, revocation, "revocation", before_revocation, model)
+        expect_shown(fay, "/cases/{reply.text_at("id")}", "revocation", before_revocation, model)
       }
 
       expect_resting(coop.ada, approved, model)

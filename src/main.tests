@@ -126,13 +126,14 @@ test "a revocation that races a new approval leaves that in use, and both list t
     (north, first) = case_that_changes_advice(coop, "north")
     expect coop.approve(first, "-2").status() == 200
     second = coop.open_case(north)
-    stages = simulate(only: [], () => tasks.map_index(2, i => {
-      reply = if i == 0 { coop.revoke(first) } else { coop.approve(second, "-2") }
-      reply.text_at("status")
+    replies = simulate(only: [], () => tasks.map_index(2, i => {
+      if i == 0 { coop.revoke(first) } else { coop.approve(second, "-2") }
     }))
 
     // Either the advice changed and then changed back, or it never changed.
+    stages = replies.map(reply => reply.text_at("status"))
     expect stages[0] == stages[1]
+    expect replies[0].int_at("cleared.size") == if stages[0] == "closed" { 0 } else { 1 }
     expect coop.ada.get("/probes/{north}/advice?{february}").json_at("items.0.offset") == "-2.00"
   })
 }
