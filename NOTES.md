@@ -36,6 +36,7 @@
 16. Only the administrator who was added last can list members or change a role.
 17. The length of a probe's other approved chains never stops me from reading its advice, or from
     revoking or replacing its offset.
+18. A revocation's `cleared` is exactly the dates on which it took the offset out of use.
 
 ## Other rules
 ### Evidence

@@ -160,6 +160,10 @@ Revoking replies 201 with a new case. That has `revokes`, the old case's id, and
 its `reason`, `changed_days` and `signed`. If it lists any days, it waits for the farmer as an
 approval does. The old case stays as it was, and gains `revoked_by`.
 
+That reply alone also has `cleared`: the dates on which the approval applied until then, with or
+without readings, in the form of `applies`. **If it's `[]`, nothing was taken back.** A date that it
+leaves out belongs to a later approval, which stands until it's revoked too.
+
 A *remedy* is a smallest set of a group's measurements whose withdrawal would leave no disagreeing
 loop in it. Each item of `/suspects` has the group's `contradiction`, the size of a remedy as
 `fewest`, and as `suspects` every measurement that's in one, in the order recorded. A suspect is
@@ -192,7 +196,9 @@ fills three quarters of the server's memory, writes get 507, and that includes r
 can still be read. Restart with more memory, or a higher `STET_MEMORY` if that's what limits it.
 
 A revocation takes about 0.12 s for each million of its probe's readings in the span. It has the same
-second to work in, which is enough for at least 6 million, and its span can't be split.
+second to work in, which is enough for at least 6 million, and its span can't be split. It's also slower
+if later approvals have cut that span into pieces: 10,000 took 0.2 s, and twice as many would take
+four times as long.
 
 `/suspects` gets 3 s of CPU time. Past that, or a request's memory, it's refused with 422
 `too_much_work`, and never gives part of a list. With three mistakes, 500 comparisons of 200 probes
@@ -307,9 +313,9 @@ were wrong, the request would get 500 and save nothing.
   loops, and doesn't grow with comparisons on other dates.
 - That the work of a probe's advice, approvals and revocations doesn't grow with its other cases'
   chains or changed days, over generated cases, and on the built server with 300 chains of 4,990.
-- That the advice and the changed days reach the farmer's replies, and `applies` reaches the
-  staff's. Those are compared with a plain calendar, over generated readings, approvals, revocations
-  and restarts.
+- That the advice and the changed days reach the farmer's replies, and `applies` and `cleared` reach
+  the staff's. Those are compared with a plain calendar, over generated readings, approvals,
+  revocations and restarts. That no other reply has `cleared`.
 - That a farmer's cursors and page sizes, their own readings and advice, and the refusals of writes
   and of staff's routes don't depend on another farmer's data. Every route but those for joining and
   logging in and out is asked before and after that data changes, and has to reply the same.

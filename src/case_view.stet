@@ -48,6 +48,8 @@ pub data CaseView {
   review: Review? = none,
   // The dates that its offset still corrects. It's only filled in for a measurement's cases.
   applies: List<Span>? = none,
+  // The dates on which a revocation took the offset out of use. Only the reply to revoking has it.
+  cleared: List<Span>? = none,
 }
 
 pub CaseView is Json

@@ -224,6 +224,7 @@ fn revoke(caller: SignedIn<Text>, request: Request, id: Str, given: Reason) -> R
     }
 
     (new_id, signed) = (tx.new_id(), signature(tx))
+    cleared = state.dates_corrected_by(found)
     changed_days = state.days_changed_by_revoking(found)
     revocation = Revocation { revokes: id, reason: given.reason, changed_days, signed }
     opened = Case {
@@ -238,7 +239,7 @@ fn revoke(caller: SignedIn<Text>, request: Request, id: Str, given: Reason) -> R
 
     found.revoked_by = new_id
     state.cases.put(id, found)
-    Created(CaseView.of(new_id, opened)).respond()
+    Created(CaseView { ..CaseView.of(new_id, opened), cleared }).respond()
   })
 }
 

@@ -26,6 +26,11 @@ fn changes(days: [Str], was: Str = "irrigate", now: Str = "hold") -> Text {
 
 fn path_of(created: Reply) -> Text { "/cases/" + created.text_at("id") }
 
+// The new case as any other reply shows it, given one that cleared the whole summer.
+fn without_cleared(revoked: Reply) -> Text {
+  revoked.body.replace(",\"cleared\":{dates([("06-01", "08-31")])}", "")
+}
+
 test "revoking needs no chain, removes the offset at once, and waits for the farmer" {
   with_summer((coop, summer) => {
     expect coop.withdraw(summer.certificate).status() == 200
@@ -49,7 +54,7 @@ test "revoking needs no chain, removes the offset at once, and waits for the far
     }
 
     expect advised(coop, summer) == uncorrected
-    expect fay.get(path).body == revoked.body
+    expect fay.get(path).body == without_cleared(revoked)
     for absent in [`"approval"`, `"chain"`] { expect not coop.ada.get(path).body.contains(absent) }
 
     after = coop.ada.get(summer.approved)
@@ -159,7 +164,7 @@ test "a revocation is listed and filtered like any case, and kept from other far
   with_summer((coop, summer) => {
     (revoked, fay) = (coop.revoke(summer.approved), coop.fay.client)
     expect fay.get("/cases?status=awaiting_farmer&probe={summer.north}").json_at("items")
-      == "[{revoked.body}]"
+      == "[{without_cleared(revoked)}]"
     closed = fay.get("/cases?status=closed")
     expect closed.int_at("items.size") == 1
       and closed.text_at("items.0.revoked_by") == revoked.text_at("id")
