@@ -270,6 +270,9 @@ None of that covers what a farmer could learn from how long a reply takes.
 **Proved of the arithmetic:**
 - A day's offset is that of the latest approval that covers it. It's 0 if there's none, or if that
   one has been revoked.
+- A revocation's `cleared` is exactly the dates that the approval corrected just before, in order,
+  with no two spans touching, and afterward it corrects none. That the route sends it on unchanged
+  is only tested.
 - If each measurement is as good as it says, and the probes didn't drift during the span, no loop
   disagrees, and the true offset is within the uncertainty of the one that's proposed. That rests on
   the first check below.
