@@ -97,6 +97,30 @@ Withdrawing revokes nothing. So if the measurement does have cases, revoke or re
 - **A mistake that's on no loop can't be found,** since nothing disagrees with it. Nor can one
   that's within the uncertainty of every loop that it's on.
 
+### Sending a measurement again
+
+**A comparison or a calibration that's sent twice counts twice,** since a resend can't be told from a
+fresh one with the same values. A mistake that's resent can then outvote the right one, and make that
+the `certain` suspect. So give each measurement a key of its own, such as a UUID, in the
+`idempotency-key` header. After a timeout, send the very same request with the same key:
+
+```sh
+for try in 1 2; do
+  curl -s "$url/comparisons" -H "Authorization: Bearer $technician" \
+    -H 'idempotency-key: south-2026-06-11-1' --json '{"date":"2026-06-11","uncertainty":0.5,
+    "first":{"probe":"'$reference'","reading":22},"second":{"probe":"'$south'","reading":23}}'
+done
+```
+
+- A repeat saves nothing, and gets the first reply, with the same id. If the sender's role has been
+  set or taken away since, it gets 409 `already_done` instead.
+- **A key lasts 24 hours from its first use,** through restarts and new logins. After that a repeat
+  counts again, so look in `/probes/:id/measurements` first.
+- A key is its sender's own, and doesn't stop another technician from entering the same values.
+- Another request under the same key gets 409 `key_reused`, even if only its spacing differs.
+
+If a measurement did go in twice, have an agronomist withdraw the copy.
+
 ### Replacing the administrator
 
 Only the administrator who was added last can list members or change a role, even in data that had
@@ -326,5 +350,7 @@ were wrong, the request would get 500 and save nothing.
   measurement's cases, have no basis.
 - That an approval is refused if the agronomist names another offset or uncertainty, and that a
   refused batch names the right reading.
+- That a comparison or a calibration counts once if it's resent under its key within a day, even in
+  a race or after a crash, and twice otherwise.
 - Who may record what, that the farmer has to name exactly the listed days, and the other replies.
 - Requests that race, and crashes and disk faults during an approval or a revocation.
