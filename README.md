@@ -121,6 +121,13 @@ done
 
 If a measurement did go in twice, have an agronomist withdraw the copy.
 
+### Giving someone a role
+
+Anyone can join, and two names can look alike, such as "ann" and "ann" with a Cyrillic first letter.
+**So never go by the name in `/people` alone.** Get from each person, face to face or in another way
+that you trust, the `id` that they were shown on joining or logging in, and give the role to that id.
+Ask for just the `id`, since the `token` beside it would let you act as them.
+
 ### Replacing the administrator
 
 Only the administrator who was added last can list members or change a role, even in data that had
