@@ -1,12 +1,7 @@
 # Notes
 
 ## Open questions
-- **May a farmer see a neighbor's probe in a basis?** The ticket that added `basis` asks for every
-  probe's name and reading, but a chain can pass through another farmer's probe, and rule 7 forbids
-  showing that. The ticket doesn't mention the rule, so it stands: a farmer's basis leaves out such
-  a probe's name, readings, certificate and offset. If the cooperative wants those shown, rule 7 has
-  to change first. If it wants the dates hidden too, or a reference's reading beside that probe,
-  which tells how wet the soil was there, the basis has to show less.
+None.
 
 ## What must always hold
 1. No offset is approved without an unbroken chain of comparisons to a reference probe that was in
@@ -107,6 +102,8 @@
 - A farmer sees an approved offset and its uncertainty, even if those came from comparisons with a
   neighbor's probe. They see its `basis`, but not the `chain` of ids, or any loop that holds their
   case up.
+- Rule 7 hides a neighbor's name, readings, certificate and offset in a farmer's basis. It doesn't
+  hide the dates, the uncertainties, or a reference's reading beside that probe.
 - A probe that gives no advice is no farmer's, so any basis that passes through it shows it in full.
   A neighbor's probe stays out of a farmer's basis even after that neighbor has left.
 - The administrator may give themselves a role, so one person could record evidence and then approve
