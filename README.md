@@ -138,7 +138,7 @@ a password.** So if the administrator has left, or their password has leaked:
 1. Restart with an `ADMIN_NAME` that no member has, even in other capitals, and a new
    `ADMIN_PASSWORD` of at least 8 characters.
 2. Log in under that name, and check that `GET /people` gets 200. If the name was taken or the
-   password was refused, the log has a warning, and the old administrator is still in control.
+   password was refused, the server still starts, and the old administrator is still in control.
 3. Take away the old account's role with `DELETE /people/:id/role`, since its password and tokens
    still work. Check everyone else's role too, as whoever had that account could hand them out.
 
@@ -192,8 +192,8 @@ its `reason`, `changed_days` and `signed`. If it lists any days, it waits for th
 approval does. The old case stays as it was, and gains `revoked_by`.
 
 That reply alone also has `cleared`: the dates on which the approval applied until then, with or
-without readings, in the form of `applies`. **If it's `[]`, nothing was taken back.** A date that it
-leaves out belongs to a later approval, which stands until it's revoked too.
+without readings, in the form of `applies`. **If it's `[]`, nothing was taken back.** Any other date
+of the span was taken by a later approval, and keeps that one's offset unless it's revoked too.
 
 A *remedy* is a smallest set of a group's measurements whose withdrawal would leave no disagreeing
 loop in it. Each item of `/suspects` has the group's `contradiction`, the size of a remedy as
@@ -227,9 +227,9 @@ fills three quarters of the server's memory, writes get 507, and that includes r
 can still be read. Restart with more memory, or a higher `STET_MEMORY` if that's what limits it.
 
 A revocation takes about 0.12 s for each million of its probe's readings in the span. It has the same
-second to work in, which is enough for at least 6 million, and its span can't be split. It's also slower
-if later approvals have cut that span into pieces: 10,000 took 0.2 s, and twice as many would take
-four times as long.
+second to work in, which is enough for at least 6 million, and its span can't be split. It's also
+slower if later approvals have cut that span into pieces: 10,000 took 0.2 s, and the time grows as
+the square of their number. Past the second it gets 422, though the offset can still be replaced.
 
 `/suspects` gets 3 s of CPU time. Past that, or a request's memory, it's refused with 422
 `too_much_work`, and never gives part of a list. With three mistakes, 500 comparisons of 200 probes
@@ -335,7 +335,8 @@ were wrong, the request would get 500 and save nothing.
 
 **Only tested:**
 - That the administrator who was added last is the only one, over generated starts and joins, and
-  with crashes and disk faults during a start.
+  with crashes and disk faults during a start. NOTES.md has one exception, for older data that was
+  written while the clock was set back.
 - That a chain is found whenever there is one, that it's the least uncertain, that a loop off to one
   side blocks nothing, and that `/contradictions` shows a loop from each group that disagrees. These
   are compared with trying every chain and loop of small generated networks.

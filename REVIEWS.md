@@ -1,5 +1,9 @@
 # Reviews
 
+These say what was seen at the time. The memory bug has since been fixed, and so have the second
+review's points 1 and 5. README.md now covers its points 2 and 6. The owner has settled that the
+other points of both stand as built.
+
 ## 2027-01-08, at b3182a9
 
 One bug, which takes far more data than a cooperative is likely to have. There was no wrong offset,
