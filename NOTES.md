@@ -9,29 +9,24 @@ None.
 2. An offset is what its chain adds up to, and its uncertainty is never understated.
 3. No offset is approved while a loop that it relies on disagrees by more than its uncertainty.
 4. Raw readings are never altered or removed.
-5. A case that changed my past irrigation advice lists exactly those days, and doesn't close until
-   I have acknowledged them.
-6. Only an agronomist approves an offset, and nobody rewrites a decision afterward.
+5. An approval or a revocation that changed my past irrigation advice lists exactly those days, and
+   its case doesn't close until I have acknowledged them.
+6. Only an agronomist approves or revokes an offset, and nobody rewrites a decision afterward. What
+   was approved, by whom and on what chain stays on record.
 7. No other farmer sees my probes, readings or cases.
 8. A revoked offset never again corrects a reading, and revoking never brings another offset into
-   use.
-9. A revocation that changed my past advice lists exactly those days, and doesn't close until I have
-   acknowledged them.
-10. Only an agronomist revokes, and what was approved, by whom and on what chain stays on record.
-11. The suspects are exactly the measurements that are in some remedy, so withdrawing any one of
-    them leaves one fewer to withdraw. A remedy is a smallest set of a group's measurements whose
-    withdrawal would leave no disagreeing loop in it.
-12. Trying a withdrawal shows just what really withdrawing would, and never lets an approval past a
+   use. Its `cleared` is exactly the dates on which it took the offset out of use.
+9. The suspects are exactly the measurements that are in some remedy, so withdrawing any one of
+   them leaves one fewer to withdraw.
+10. Trying a withdrawal shows just what really withdrawing would, and never lets an approval past a
     loop that disagrees.
-13. Every offset still in use is listed under each measurement of its chain, with exactly the dates
+11. Every offset still in use is listed under each measurement of its chain, with exactly the dates
     that it corrects.
-14. What a basis shows comes from the chain that was approved, in its order, with the values as they
-    were recorded.
-15. Nothing that happens after an approval changes its basis.
-16. Only the administrator who was added last can list members or change a role.
-17. The length of a probe's other approved chains never stops me from reading its advice, or from
+12. A basis shows the chain that was approved, in its order and with the values that were recorded,
+    whatever happens after the approval.
+13. Only the administrator who was added last can list members or change a role.
+14. The length of a probe's other approved chains never stops me from reading its advice, or from
     revoking or replacing its offset.
-18. A revocation's `cleared` is exactly the dates on which it took the offset out of use.
 
 ## Other rules
 ### Evidence
