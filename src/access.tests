@@ -1,16 +1,18 @@
 // Nothing that Fay is sent may depend on Gus's data. server/two_worlds can't finish here, since it
 // tries every triple of the scene's words as a probe's `id`, `from` and `through`.
 import server/scenarios { Reply, TestClient, fill_in_path, served_routes }
-import ./cooperative { Cooperative, acknowledgment, appoint, body, february, with_cooperative }
+import ./cooperative {
+  Cooperative, acknowledgment, appoint, body, june_to_august, with_cooperative,
+}
 
 with scenarios
 
 data Field { probe: Text, case_id: Text }
 
-// Gives the farmer a probe, and an open case whose approval would change February 2.
+// Gives the farmer a probe, and an open case whose approval would change June 2.
 fn add_field(coop: Cooperative, name: Str) -> Field {
   (probe, _) = coop.traced_probe(name)
-  readings = [("2027-02-02", "06:00:00", "21"), ("2027-02-03", "06:00:00", "30")]
+  readings = [("2026-06-02", "06:00:00", "21"), ("2026-06-03", "06:00:00", "30")]
   expect coop.send_readings(probe, readings).status() == 200
   Field { probe, case_id: coop.open_case(probe).trim_prefix("/cases/") }
 }
@@ -27,28 +29,28 @@ fn transcribed(route: Str, reply: Reply) -> Text {
 
 // Every write that might give the field away, by working or by how it's refused.
 fn prying_bodies(hidden: Field, own: Field) -> List<Text> {
-  span = body("'from':'2027-02-01','through':'2027-02-28'")
+  span = body("'from':'2026-06-01','through':'2026-08-31'")
   sides = [hidden, own].map(field => body("'probe':'{field.probe}','reading':20"))
-  readings = [21, 22].map(value => body("'date':'2027-02-02','time':'06:00:00','value':{value}"))
+  readings = [21, 22].map(value => body("'date':'2026-06-02','time':'06:00:00','value':{value}"))
   [
-    acknowledgment(["2027-02-02"]),
-    acknowledgment(["2027-02-03"]),
+    acknowledgment(["2026-06-02"]),
+    acknowledgment(["2026-06-03"]),
     body("'offset':-2"),
     body("'reason':'prying'"),
     body("'readings':[{readings[0]}]"),
     body("'readings':[{readings[1]}]"),
     body("'probe':'{hidden.probe}','span':{span}"),
     body("'probe':'{hidden.probe}','certificate':'L','valid':{span},'offset':0,'uncertainty':1"),
-    body("'date':'2027-02-10','first':{sides[0]},'second':{sides[1]},'uncertainty':1"),
+    body("'date':'2026-06-10','first':{sides[0]},'second':{sides[1]},'uncertainty':1"),
   ]
 }
 
 // What the client is sent by every route, including any that's added later.
 fn transcript(client: TestClient, own: Field, hidden: Field) -> List<Text> {
   queries = [
-    february,
-    "{february}&limit=1",
-    "{february}&limit=2",
+    june_to_august,
+    "{june_to_august}&limit=1",
+    "{june_to_august}&limit=2",
     "probe={hidden.probe}",
     "status=open&limit=1",
     "status=awaiting_farmer&limit=1",
@@ -96,7 +98,7 @@ test "nothing that happens to Gus's probe changes a reply to Fay" {
     expect coop.approve(path, "-2").text_at("status") == "awaiting_farmer"
     expect_same(before, transcript(fay, north, orchard))
 
-    expect his.fay.client.post("{path}/acknowledge", acknowledgment(["2027-02-02"])).status() == 200
+    expect his.fay.client.post("{path}/acknowledge", acknowledgment(["2026-06-02"])).status() == 200
     expect coop.ada.post("{coop.open_case(orchard.probe)}/reject", `{"reason":"no"}`).status()
       == 200
     expect_same(before, transcript(fay, north, orchard))
@@ -140,7 +142,7 @@ test "Fay's pages show nothing of the rows before, between and after hers" {
 test "a technician who becomes a farmer can't have an earlier reply repeated" {
   with_cooperative(coop => {
     gus = appoint(coop.admin, "gus", "technician")
-    span = body("'from':'2027-02-01','through':'2027-02-28'")
+    span = body("'from':'2026-06-01','through':'2026-08-31'")
     north = coop.field_probe("north")
     opening = gus.client.with_header("idempotency-key", "the-first-case-of-gus")
       .new_request("POST", "/cases", body("'probe':'{north}','span':{span}"))

@@ -10,20 +10,17 @@ data Pair { reference: Text, north: Text }
 fn with_pair(scene: fn(Cooperative, Pair)) {
   with_cooperative(coop => {
     pair = Pair { reference: coop.spare_probe("reference"), north: coop.field_probe("north") }
-    expect coop.calibrate(pair.reference, "0.3", "2026-12-31", "2026-01-01", "L-204").status()
-      == 201
+    expect coop.calibrate(pair.reference, "0.3", certificate: "L-204").status() == 201
     scene(coop, pair)
   })
 }
 
 // Returns the comparison's id.
 fn compare_on_june_10(coop: Cooperative, pair: Pair) -> Text {
-  coop.compare((pair.reference, "22"), (pair.north, "24"), "2026-06-10").text_at("id")
+  coop.compare((pair.reference, "22"), (pair.north, "24")).text_at("id")
 }
 
-fn open_for_summer(coop: Cooperative, probe: Str) -> Text {
-  coop.open_case(probe, "2026-06-01", "2026-08-31")
-}
+fn open_for_summer(coop: Cooperative, probe: Str) -> Text { coop.open_case(probe) }
 
 // Returns the case's path.
 fn approve_for_summer(coop: Cooperative, probe: Str, offset: Str) -> Text {
@@ -90,7 +87,7 @@ test "a comparison is shown from the laboratory's side, whichever way round it w
 
 test "a probe's own certificate is its whole basis" {
   with_pair((coop, pair) => {
-    _ = coop.calibrate(pair.north, "-1.5", "2026-12-31", "2026-01-01", "L-300", "0.25")
+    _ = coop.calibrate(pair.north, "-1.5", certificate: "L-300", uncertainty: "0.25")
     path = approve_for_summer(coop, pair.north, "-1.5")
     expect_basis(coop, path, [certified("north", "L-300", "-1.50", "0.25")])
   })
@@ -141,7 +138,7 @@ test "Gus's probe is left out of Fay's basis, even after he leaves, but not of h
   with_pair((coop, pair) => {
     gus = appoint(coop.admin, "gus", "farmer")
     orchard = Cooperative { ..coop, fay: gus }.field_probe("orchard")
-    _ = coop.compare((pair.reference, "22"), (orchard, "27"), "2026-06-10")
+    _ = coop.compare((pair.reference, "22"), (orchard, "27"))
     _ = coop.compare((pair.north, "24"), (orchard, "28"), "2026-06-12")
     (his, hers) =
       (approve_for_summer(coop, orchard, "-4.7"), approve_for_summer(coop, pair.north, "-0.7"))
@@ -169,8 +166,8 @@ test "Fay isn't shown the certificate of Gus's probe, or the offset that would g
   with_pair((coop, pair) => {
     orchard =
       Cooperative { ..coop, fay: appoint(coop.admin, "gus", "farmer") }.field_probe("orchard")
-    _ = coop.calibrate(orchard, "-1", "2026-12-31", "2026-01-01", "L-777")
-    _ = coop.compare((orchard, "27"), (pair.north, "24"), "2026-06-10")
+    _ = coop.calibrate(orchard, "-1", certificate: "L-777")
+    _ = coop.compare((orchard, "27"), (pair.north, "24"))
     path = approve_for_summer(coop, pair.north, "2")
     expect coop.tom.get(path).json_at("basis.0") == certified("orchard", "L-777", "-1.00", "0.20")
 

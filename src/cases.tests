@@ -1,5 +1,7 @@
 import server/scenarios { TestClient, kill, start }
-import ./cooperative { Cooperative, acknowledgment, appoint, body, february, with_cooperative }
+import ./cooperative {
+  Cooperative, acknowledgment, appoint, body, june_to_august, with_cooperative,
+}
 import ./summer { with_summer }
 
 with scenarios
@@ -32,20 +34,20 @@ test "an approval corrects just its span, and leaves the raw readings alone" {
   with_cooperative(coop => {
     (north, _) = coop.traced_probe("north")
     for day in ["04", "05", "15", "16"] {
-      _ = coop.send_readings(north, [("2027-02-{day}", "06:00:00", "30")])
+      _ = coop.send_readings(north, [("2026-06-{day}", "06:00:00", "30")])
     }
 
-    raw = coop.ada.get("/probes/{north}/readings?{february}").body
+    raw = coop.ada.get("/probes/{north}/readings?{june_to_august}").body
 
-    path = coop.open_case(north, "2027-02-05", "2027-02-15")
+    path = coop.open_case(north, "2026-06-05", "2026-06-15")
     expect coop.tom.post("{path}/approve", `{"offset":-2}`).status() == 403
     expect coop.approve(path, "-2").text_at("status") == "closed"
     expect coop.approve(path, "-2").text_at("error") == "already_decided"
 
-    advised = coop.fay.client.get("/probes/{north}/advice?{february}")
+    advised = coop.fay.client.get("/probes/{north}/advice?{june_to_august}")
     expect [0, 1, 2, 3].map(i => advised.json_at("items.{i}.corrected"))
       == ["30.00", "28.00", "28.00", "30.00"]
-    expect coop.ada.get("/probes/{north}/readings?{february}").body == raw
+    expect coop.ada.get("/probes/{north}/readings?{june_to_august}").body == raw
   })
 }
 
@@ -54,16 +56,26 @@ test "an approval needs a chain for the whole span, and the offset that it gives
     (north, _) = coop.traced_probe("north")
     expect coop.approve(coop.open_case(coop.field_probe("south")), "0").text_at("error")
       == "no_chain"
-    expect coop.approve(coop.open_case(north, through: "2028-01-01"), "-2").text_at("error")
+    expect coop.approve(coop.open_case(north, through: "2027-01-01"), "-2").text_at("error")
       == "no_chain"
     expect coop.approve(coop.open_case(north), "-2.01").text_at("error") == "different_offset"
+  })
+}
+
+test "a certificate and a case may run on into the future" {
+  with_cooperative(coop => {
+    north = coop.field_probe("north")
+    expect coop.calibrate(north, "-2", through: "2027-12-31").status() == 201
+    expect coop.approve(coop.open_case(north, through: "2027-12-31"), "-2").status() == 200
+    expect coop.approve(coop.open_case(north, through: "2028-01-01"), "-2").text_at("error")
+      == "no_chain"
   })
 }
 
 test "an agronomist who names the uncertainty is refused if the evidence gives another" {
   with_summer((coop, summer) => {
     _ = coop.compare((summer.reference, "22"), (summer.north, "24"), "2026-06-11", "40")
-    path = coop.open_case(summer.north, "2026-06-01", "2026-06-30")
+    path = coop.open_case(summer.north, through: "2026-06-30")
     expect coop.withdraw(summer.comparison).status() == 200
 
     for wrong in ["0.7", "40.19", "40.21", "0", "200"] {
@@ -86,7 +98,7 @@ test "an approval's other refusals come before the one for its uncertainty" {
     for (path, code) in [
       (summer.approved, "already_decided"),
       (coop.open_case(summer.north, "2026-05-01", "2026-05-31"), "no_chain"),
-      (coop.open_case(summer.north, "2026-06-01", "2026-06-30"), "contradicted"),
+      (coop.open_case(summer.north, through: "2026-06-30"), "contradicted"),
     ] {
       expect coop.ada.post("{path}/approve", `{"offset":-2,"uncertainty":9}`).text_at("error")
         == code
@@ -123,31 +135,31 @@ test "a farmer isn't shown the chain, which passes through other people's probes
 
 // With an offset of -2, the 2nd and the 3rd fall below Fay's threshold of 20.
 const near_threshold: [(Str, Str, Str)] = [
-  ("2027-02-01", "06:00:00", "19"),
-  ("2027-02-02", "06:00:00", "20"),
-  ("2027-02-03", "06:00:00", "21.99"),
-  ("2027-02-04", "06:00:00", "22"),
+  ("2026-06-01", "06:00:00", "19"),
+  ("2026-06-02", "06:00:00", "20"),
+  ("2026-06-03", "06:00:00", "21.99"),
+  ("2026-06-04", "06:00:00", "22"),
 ]
 
 test "a case that changes past advice closes only when its farmer acknowledges those days" {
   with_cooperative(coop => {
     (north, _) = coop.traced_probe("north")
     _ = coop.send_readings(north, near_threshold)
-    (path, both) = (coop.open_case(north), acknowledgment(["2027-02-03", "2027-02-02"]))
+    (path, both) = (coop.open_case(north), acknowledgment(["2026-06-03", "2026-06-02"]))
     (fay, gus) = (coop.fay.client, appoint(coop.admin, "gus", "farmer").client)
     expect fay.post("{path}/acknowledge", both).text_at("error") == "not_awaiting_farmer"
 
     expect coop.approve(path, "-2").text_at("status") == "awaiting_farmer"
     expect fay.get(path).int_at("approval.changed_days.size") == 2
     expect fay.get(path).json_at("approval.changed_days.0")
-      == `{"date":"2027-02-02","was":"hold","now":"irrigate"}`
+      == `{"date":"2026-06-02","was":"hold","now":"irrigate"}`
 
     expect coop.ada.post("{path}/acknowledge", both).status() == 403
     expect gus.post("{path}/acknowledge", both).status() == 404
     for wrong in [
-      acknowledgment(["2027-02-02"]),
-      acknowledgment(["2027-02-02", "2027-02-04"]),
-      acknowledgment(["2027-02-02", "2027-02-03", "2027-02-04"]),
+      acknowledgment(["2026-06-02"]),
+      acknowledgment(["2026-06-02", "2026-06-04"]),
+      acknowledgment(["2026-06-02", "2026-06-03", "2026-06-04"]),
     ] {
       expect fay.post("{path}/acknowledge", wrong).text_at("error") == "different_days"
     }
@@ -169,8 +181,9 @@ test "the later approval wins, and lists what it changes from the earlier one" {
     expect coop.ada.get(approved_first).text_at("review.verdict") == "no_chain"
     _ = coop.compare((north, "23"), (reference, "22"))
     expect coop.approve(approved_last, "-1").json_at("approval.changed_days")
-      == `[{"date":"2027-02-03","was":"irrigate","now":"hold"}]`
-    expect coop.ada.get("/probes/{north}/advice?{february}").json_at("items.2.corrected") == "20.99"
+      == `[{"date":"2026-06-03","was":"irrigate","now":"hold"}]`
+    expect coop.ada.get("/probes/{north}/advice?{june_to_august}").json_at("items.2.corrected")
+      == "20.99"
   })
 }
 
@@ -223,7 +236,7 @@ fn expect_shown(fay: TestClient, path: Str, decision: Str, before: [ModelDay], a
   expect shown.json_at("{decision}.changed_days") == "[{changes.join(",")}]"
   expect shown.text_at("status") == if changes.is_empty() { "closed" } else { "awaiting_farmer" }
 
-  advised = fay.get("/probes/{shown.text_at("probe")}/advice?{february}")
+  advised = fay.get("/probes/{shown.text_at("probe")}/advice?{june_to_august}")
   read_days = after.filter(day => not day.values.is_empty())
   expect advised.int_at("items.size") == read_days.size
   for at, day in read_days {
@@ -252,7 +265,7 @@ fn expect_resting(ada: TestClient, approved: [Text], calendar: [ModelDay]) {
 test "the advice and the days that Fay is shown agree with a plain calendar" (rounds: Rounds) {
   with_cooperative(coop => {
     (north, fay) = (coop.field_probe("north"), coop.fay.client)
-    var model = List.filled_by(4, at => ModelDay { date: "2027-02-0{at + 1}" })
+    var model = List.filled_by(4, at => ModelDay { date: "2026-06-0{at + 1}" })
     var approved = List<Text>(), standing = List<Text>()
     for round in rounds {
       for (number, value) in round.readings {

@@ -1,5 +1,5 @@
 // Helpers for tests that run the real server on a simulated network, disk and clock. That clock
-// starts on 2027-03-01.
+// starts on 2027-03-01, and the tests look back on the summer of 2026.
 import server/scenarios { Reply, TestClient, anonymous, as_user }
 import ./main
 
@@ -63,14 +63,15 @@ pub fn Cooperative.send_readings(self, probe: Str, readings: [(Str, Str, Str)]) 
 // Makes a JSON object from its members, which are written with single quotes.
 pub fn body(members: Str) -> Text { "\{{members.replace("'", "\"")}}" }
 
-pub const february = "from=2027-02-01&through=2027-02-28"
+// The span that a case has unless it's given another, as a query.
+pub const june_to_august = "from=2026-06-01&through=2026-08-31"
 
 pub fn Cooperative.calibrate(
   self,
   probe: Str,
   offset: Str,
-  through: Str = "2027-12-31",
-  from: Str = "2027-01-01",
+  from: Str = "2026-01-01",
+  through: Str = "2026-12-31",
   certificate: Str = "L-1",
   uncertainty: Str = "0.2",
 ) -> Reply {
@@ -87,7 +88,7 @@ pub fn Cooperative.compare(
   self,
   first: (Str, Str),
   second: (Str, Str),
-  date: Str = "2027-02-10",
+  date: Str = "2026-06-10",
   uncertainty: Str = "0.5",
 ) -> Reply {
   sides = "'first':{side(first)},'second':{side(second)}"
@@ -104,8 +105,8 @@ pub fn Cooperative.withdraw(self, measurement: Str) -> Reply {
 pub fn Cooperative.open_case(
   self,
   probe: Str,
-  from: Str = "2027-02-01",
-  through: Str = "2027-02-28",
+  from: Str = "2026-06-01",
+  through: Str = "2026-08-31",
 ) -> Text {
   span = body("'from':'{from}','through':'{through}'")
   "/cases/" + @tom.post("/cases", body("'probe':'{probe}','span':{span}")).text_at("id")

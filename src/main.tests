@@ -4,15 +4,15 @@ import server/access_test { Customer }
 import server/request_search
 import server/scenarios { power_loss, start }
 import ./cooperative {
-  Cooperative, acknowledgment, appoint, february, logged_in, with_cooperative, with_server,
+  Cooperative, acknowledgment, appoint, june_to_august, logged_in, with_cooperative, with_server,
 }
 
 with scenarios
 
-// Returns a probe and its open case, whose approval would change the advice for February 2.
+// Returns a probe and its open case, whose approval would change the advice for June 2.
 fn case_that_changes_advice(coop: Cooperative, name: Str) -> (Text, Text) {
   (probe, _) = coop.traced_probe(name)
-  _ = coop.send_readings(probe, [("2027-02-02", "06:00:00", "21")])
+  _ = coop.send_readings(probe, [("2026-06-02", "06:00:00", "21")])
   (probe, coop.open_case(probe))
 }
 
@@ -68,9 +68,10 @@ test "a withdrawal that's only being tried lets no approval past, and shows in n
     mistake = coop.compare((north, "30"), (reference, "22")).text_at("id")
     path = coop.open_case(north)
     answers = simulate(only: [], () => tasks.map_index(4, i => match i {
-      0 => coop.tom.get("/probes/{north}/proposal?{february}&without={mistake}").text_at("verdict")
-      1 => coop.tom.get("/suspects?{february}&without={mistake}").json_at("items")
-      2 => coop.ada.get("/suspects?{february}").json_at("items.0.fewest")
+      0 => coop.tom.get("/probes/{north}/proposal?{june_to_august}&without={mistake}")
+        .text_at("verdict")
+      1 => coop.tom.get("/suspects?{june_to_august}&without={mistake}").json_at("items")
+      2 => coop.ada.get("/suspects?{june_to_august}").json_at("items.0.fewest")
       else => coop.approve(path, "-2").text_at("error")
     }))
 
@@ -82,11 +83,11 @@ test "of two values sent at once for the same reading, the accepted one is kept"
   with_cooperative(coop => {
     (north, values) = (coop.field_probe("north"), ["20.00", "21.00"])
     statuses = simulate(only: [], () => tasks.map_index(2, i => {
-      coop.send_readings(north, [("2027-02-02", "06:00:00", values[i])]).status()
+      coop.send_readings(north, [("2026-06-02", "06:00:00", values[i])]).status()
     }))
 
     expect statuses.sorted() == [200, 409]
-    expect coop.ada.get("/probes/{north}/readings?{february}").json_at("items.0.value")
+    expect coop.ada.get("/probes/{north}/readings?{june_to_august}").json_at("items.0.value")
       == if statuses[0] == 200 { values[0] } else { values[1] }
   })
 }
@@ -99,7 +100,7 @@ test "whatever fails, the advice changes only together with the case that tells 
     start([])
 
     is_approved = coop.ada.get(path).text_at("status") == "awaiting_farmer"
-    advised = coop.ada.get("/probes/{north}/advice?{february}").text_at("items.0.advice")
+    advised = coop.ada.get("/probes/{north}/advice?{june_to_august}").text_at("items.0.advice")
     expect advised == if is_approved { "irrigate" } else { "hold" }
     if reply.end is :status(200) { expect is_approved }
   })
@@ -111,7 +112,7 @@ test "of two revocations at once, only one counts, and an acknowledgment beside 
     expect coop.approve(path, "-2").status() == 200
     statuses = simulate(only: [], () => tasks.map_index(3, i => {
       if i < 2 { return coop.revoke(path).status() }
-      coop.fay.client.post("{path}/acknowledge", acknowledgment(["2027-02-02"])).status()
+      coop.fay.client.post("{path}/acknowledge", acknowledgment(["2026-06-02"])).status()
     }))
 
     expect statuses.sorted() == [200, 201, 409]
@@ -134,7 +135,8 @@ test "a revocation that races a new approval leaves that in use, and both list t
     stages = replies.map(reply => reply.text_at("status"))
     expect stages[0] == stages[1]
     expect replies[0].int_at("cleared.size") == if stages[0] == "closed" { 0 } else { 1 }
-    expect coop.ada.get("/probes/{north}/advice?{february}").json_at("items.0.offset") == "-2.00"
+    expect coop.ada.get("/probes/{north}/advice?{june_to_august}").json_at("items.0.offset")
+      == "-2.00"
   })
 }
 
@@ -149,7 +151,7 @@ test "whatever fails, an offset is taken back only together with the case that t
     is_revoked = coop.ada.get(path).contains("revoked_by")
     expect coop.ada.get("/cases?status=awaiting_farmer").int_at("items.size")
       == if is_revoked { 2 } else { 1 }
-    advised = coop.ada.get("/probes/{north}/advice?{february}").text_at("items.0.advice")
+    advised = coop.ada.get("/probes/{north}/advice?{june_to_august}").text_at("items.0.advice")
     expect advised == if is_revoked { "hold" } else { "irrigate" }
     if reply.end is :status(201) { expect is_revoked }
   })
@@ -176,12 +178,12 @@ fn set_up_farmer(name: Str) -> Customer {
 
   (probe, path) = case_that_changes_advice(coop, name)
   _ = coop.approve(path, "-2")
-  _ = coop.fay.client.post("{path}/acknowledge", acknowledgment(["2027-02-02"]))
+  _ = coop.fay.client.post("{path}/acknowledge", acknowledgment(["2026-06-02"]))
   _ = coop.revoke(path)
   _ = coop.approve(coop.open_case(probe), "-2")
   _ = coop.open_case(probe)
   for part in ["readings", "advice"] {
-    _ = coop.fay.client.get("/probes/{probe}/{part}?{february}")
+    _ = coop.fay.client.get("/probes/{probe}/{part}?{june_to_august}")
   }
 
   spare = logged_in(name)

@@ -27,7 +27,7 @@ test "impossible measurements are refused" {
       == "future_date"
     expect coop.compare((north, "24"), (south, "101")).status() == 400
     expect coop.calibrate("nothing", "0").text_at("error") == "unknown_probe"
-    expect coop.calibrate(north, "0", through: "2026-12-31").text_at("error") == "backward_span"
+    expect coop.calibrate(north, "0", through: "2025-12-31").text_at("error") == "backward_span"
     expect coop.calibrate(north, "-100.01").status() == 400
   })
 }
@@ -49,7 +49,7 @@ test "only a technician records evidence or readings" {
       posing = Cooperative { ..coop, tom: client }
       expect posing.calibrate(north, "0").status() == 403
       expect posing.compare((north, "24"), (south, "22")).status() == 403
-      expect posing.send_readings(north, [("2027-02-01", "06:00:00", "20")]).status() == 403
+      expect posing.send_readings(north, [("2026-06-01", "06:00:00", "20")]).status() == 403
     }
   })
 }

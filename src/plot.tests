@@ -1,8 +1,6 @@
 // A scene that several tests begin from. A reference is certified for 2026, and Fay has three
 // probes. In the same soil the reference reads 22, north 24, south 23 and east 21.
-import ./cooperative { Cooperative, body, with_cooperative }
-
-pub const june_to_august = "from=2026-06-01&through=2026-08-31"
+import ./cooperative { Cooperative, body, june_to_august, with_cooperative }
 
 // `probes` has each probe's id, by its initial.
 pub data Plot { coop: Cooperative, probes: Map<Text, Text>, certificate: Text }
@@ -13,7 +11,7 @@ pub fn with_plot(scene: fn(Cooperative, Plot)) {
     var probes = Map<Text, Text>()
     probes["R"] = reference
     for initial in ["N", "S", "E"] { probes[initial] = coop.field_probe(initial) }
-    certificate = coop.calibrate(reference, "0", "2026-12-31", from: "2026-01-01").text_at("id")
+    certificate = coop.calibrate(reference, "0").text_at("id")
     scene(coop, Plot { coop, probes, certificate })
   })
 }

@@ -1,5 +1,5 @@
 import server/scenarios
-import ./cooperative { february, with_cooperative }
+import ./cooperative { june_to_august, with_cooperative }
 
 with scenarios
 
@@ -7,7 +7,7 @@ test "a probe is traced to the laboratory once its chain is complete" {
   with_cooperative(coop => {
     (north, south) = (coop.field_probe("north"), coop.field_probe("south"))
     reference = coop.spare_probe("reference")
-    path = "/probes/{south}/proposal?{february}"
+    path = "/probes/{south}/proposal?{june_to_august}"
     _ = coop.compare((reference, "22"), (north, "24"))
     _ = coop.compare((south, "31"), (north, "30"))
     expect coop.ada.get(path).text_at("verdict") == "no_chain"
@@ -24,47 +24,47 @@ test "a probe is traced to the laboratory once its chain is complete" {
 test "a contradiction shows in the spans that hold all of it, until a comparison is withdrawn" {
   with_cooperative(coop => {
     (north, south) = (coop.field_probe("north"), coop.field_probe("south"))
-    early = coop.compare((north, "22"), (south, "22"), "2027-02-01").text_at("id")
-    late = coop.compare((north, "22"), (south, "25"), "2027-02-28").text_at("id")
-    found = coop.ada.get("/contradictions?{february}")
+    early = coop.compare((north, "22"), (south, "22"), "2026-06-01").text_at("id")
+    late = coop.compare((north, "22"), (south, "25"), "2026-08-31").text_at("id")
+    found = coop.ada.get("/contradictions?{june_to_august}")
     expect found.json_at("items.0.disagreement") == "3.00"
     expect found.contains(early) and found.contains(late)
 
-    for part in ["from=2027-02-02&through=2027-02-28", "from=2027-02-01&through=2027-02-27"] {
+    for part in ["from=2026-06-02&through=2026-08-31", "from=2026-06-01&through=2026-08-30"] {
       expect coop.ada.get("/contradictions?{part}").int_at("items.size") == 0
     }
 
     _ = coop.withdraw(late)
-    expect coop.ada.get("/contradictions?{february}").int_at("items.size") == 0
+    expect coop.ada.get("/contradictions?{june_to_august}").int_at("items.size") == 0
   })
 }
 
 test "a chain quotes each measurement as it was recorded, whichever way it's followed" {
   with_cooperative(coop => {
     (north, reference) = (coop.field_probe("north"), coop.spare_probe("reference"))
-    _ = coop.calibrate(reference, "0.3", through: "2027-06-30")
+    _ = coop.calibrate(reference, "0.3", through: "2026-09-30")
     sides: List<(Str, Str)> = [(reference, "22"), (north, "24")]
     first = each(0, 1)
     _ = coop.compare(sides[first], sides[1 - first])
 
-    reply = coop.ada.get("/probes/{north}/proposal?{february}")
+    reply = coop.ada.get("/probes/{north}/proposal?{june_to_august}")
     fields = ["difference", "uncertainty", "dates"]
     expect fields.map(field => reply.json_at("chain.0.{field}"))
-      == ["0.30", "0.20", `{"from":"2027-01-01","through":"2027-06-30"}`]
+      == ["0.30", "0.20", `{"from":"2026-01-01","through":"2026-09-30"}`]
     expect fields.map(field => reply.json_at("chain.1.{field}"))
-      == ["-2.00", "0.50", `{"from":"2027-02-10","through":"2027-02-10"}`]
+      == ["-2.00", "0.50", `{"from":"2026-06-10","through":"2026-06-10"}`]
   })
 }
 
 test "a calibration counts in loops if it shares even one day with the span" {
   with_cooperative(coop => {
     reference = coop.spare_probe("reference")
-    path = "/probes/{reference}/proposal?{february}"
+    path = "/probes/{reference}/proposal?{june_to_august}"
     _ = coop.calibrate(reference, "0")
-    _ = coop.calibrate(reference, "3", through: "2027-01-31")
+    _ = coop.calibrate(reference, "3", through: "2026-05-31")
     expect coop.ada.get(path).text_at("verdict") == "supported"
 
-    _ = coop.calibrate(reference, "3", through: "2027-02-01")
+    _ = coop.calibrate(reference, "3", through: "2026-06-01")
     expect coop.ada.get(path).text_at("verdict") == "contradicted"
   })
 }

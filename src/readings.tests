@@ -1,19 +1,19 @@
 import server/scenarios { wait }
-import ./cooperative { appoint, february, with_cooperative }
+import ./cooperative { appoint, june_to_august, with_cooperative }
 
 with scenarios
 
 test "a reading can be sent again but not altered, and a batch is saved whole or not at all" {
   with_cooperative(coop => {
     north = coop.field_probe("north")
-    first = ("2027-02-01", "06:00:00", "21.5")
+    first = ("2026-06-01", "06:00:00", "21.5")
     expect coop.send_readings(north, [first]).int_at("added") == 1
     expect coop.send_readings(north, [first]).int_at("added") == 0
 
-    altered = [("2027-02-02", "06:00:00", "20"), ("2027-02-01", "06:00:00", "21.51")]
+    altered = [("2026-06-02", "06:00:00", "20"), ("2026-06-01", "06:00:00", "21.51")]
     expect coop.send_readings(north, altered).text_at("error") == "reading_exists"
-    expect coop.fay.client.get("/probes/{north}/readings?{february}").json_at("items")
-      == `[{"date":"2027-02-01","time":"06:00:00","value":21.50}]`
+    expect coop.fay.client.get("/probes/{north}/readings?{june_to_august}").json_at("items")
+      == `[{"date":"2026-06-01","time":"06:00:00","value":21.50}]`
   })
 }
 
@@ -47,7 +47,7 @@ test "impossible readings are refused" {
   with_cooperative(coop => {
     north = coop.field_probe("north")
     for value in ["-0.01", "100.01", "20.005"] {
-      expect coop.send_readings(north, [("2027-02-01", "06:00:00", value)]).status() == 400
+      expect coop.send_readings(north, [("2026-06-01", "06:00:00", value)]).status() == 400
     }
 
     tomorrow = [("2027-03-02", "06:00:00", "20")]
@@ -69,18 +69,18 @@ test "a date is accepted once it has begun at UTC+14" {
 test "readings are listed in pages, for just the dates asked for, and not to another farmer" {
   with_cooperative(coop => {
     north = coop.field_probe("north")
-    for date in ["2027-03-01", "2027-02-28", "2027-02-01", "2027-01-31"] {
+    for date in ["2026-09-01", "2026-08-31", "2026-06-01", "2026-05-31"] {
       expect coop.send_readings(north, [(date, "23:59:59", "20")]).status() == 200
     }
 
-    path = "/probes/{north}/readings?{february}&limit=1"
+    path = "/probes/{north}/readings?{june_to_august}&limit=1"
     first = coop.ada.get(path)
     second = coop.ada.get("{path}&cursor={first.text_at("next")}")
-    expect first.text_at("items.0.date") == "2027-02-01"
-    expect second.text_at("items.0.date") == "2027-02-28" and second.json_at("next") == "null"
+    expect first.text_at("items.0.date") == "2026-06-01"
+    expect second.text_at("items.0.date") == "2026-08-31" and second.json_at("next") == "null"
     expect appoint(coop.admin, "gus", "farmer").client.get(path).status() == 404
 
-    backward = coop.ada.get("/probes/{north}/readings?from=2027-02-02&through=2027-02-01")
+    backward = coop.ada.get("/probes/{north}/readings?from=2026-06-02&through=2026-06-01")
     expect backward.text_at("error") == "backward_span"
   })
 }
@@ -88,17 +88,17 @@ test "readings are listed in pages, for just the dates asked for, and not to ano
 test "a day's advice comes from its driest reading" {
   with_cooperative(coop => {
     (north, south) = (coop.field_probe("north"), coop.field_probe("south"))
-    _ = coop.send_readings(south, [("2027-02-28", "06:00:00", "1")])
+    _ = coop.send_readings(south, [("2026-08-31", "06:00:00", "1")])
     _ = coop.send_readings(north, [
-      ("2027-01-31", "06:00:00", "1"),
-      ("2027-02-01", "06:00:00", "22"),
-      ("2027-02-01", "12:00:00", "19.99"),
-      ("2027-02-01", "18:00:00", "23"),
-      ("2027-02-28", "06:00:00", "20"),
-      ("2027-03-01", "06:00:00", "1"),
+      ("2026-05-31", "06:00:00", "1"),
+      ("2026-06-01", "06:00:00", "22"),
+      ("2026-06-01", "12:00:00", "19.99"),
+      ("2026-06-01", "18:00:00", "23"),
+      ("2026-08-31", "06:00:00", "20"),
+      ("2026-09-01", "06:00:00", "1"),
     ])
 
-    reply = coop.fay.client.get("/probes/{north}/advice?{february}")
+    reply = coop.fay.client.get("/probes/{north}/advice?{june_to_august}")
     expect reply.int_at("items.size") == 2
     expect reply.json_at("items.0.driest") == "19.99"
     expect reply.text_at("items.0.advice") == "irrigate"

@@ -1,8 +1,8 @@
 // Sending a measurement again, as after a timeout, through the real server.
 import tasks
 import server/scenarios { Reply, kill, move_clock, power_loss, start }
-import ./cooperative { Cooperative, appoint, logged_in }
-import ./plot { Plot, june_to_august, with_plot }
+import ./cooperative { Cooperative, appoint, logged_in, june_to_august }
+import ./plot { Plot, with_plot }
 
 with scenarios
 
@@ -17,8 +17,8 @@ fn with_key(coop: Cooperative) -> Cooperative {
 fn send(coop: Cooperative, plot: Plot, kind: Kind, value: Str) -> Reply {
   north = plot.probes["N"]
   match kind {
-    :comparison => coop.compare((plot.probes["R"], "22"), (north, value), "2026-06-10")
-    :calibration => coop.calibrate(north, value, "2026-12-31", from: "2026-01-01")
+    :comparison => coop.compare((plot.probes["R"], "22"), (north, value))
+    :calibration => coop.calibrate(north, value)
   }
 }
 

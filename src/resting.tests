@@ -1,7 +1,7 @@
 // Finding the offsets that rest on a measurement, through the real server.
 import server/scenarios { kill, start }
-import ./cooperative { Cooperative, acknowledgment, join }
-import ./plot { approved, dates, june_to_august, with_plot }
+import ./cooperative { Cooperative, acknowledgment, join, june_to_august }
+import ./plot { approved, dates, with_plot }
 
 with scenarios
 
@@ -50,7 +50,7 @@ test "only an approved chain counts, and another probe's approval replaces nothi
     (rn, ns, unused) = (plot.compare("RN"), plot.compare("NS"), plot.compare("RE"))
     (_, rejected) = (plot.open_case(), plot.open_case())
     expect coop.ada.post("{rejected}/reject", `{"reason":"no"}`).status() == 200
-    south = coop.open_case(plot.probes["S"], "2026-06-01", "2026-08-31")
+    south = coop.open_case(plot.probes["S"])
     north = approved(plot, "-2")
     expect coop.approve(south, "-1").status() == 200
 

@@ -1,7 +1,7 @@
 // Taking back an approval, through the real server.
 import server/scenarios { Reply, kill, start }
-import ./cooperative { Cooperative, acknowledgment, appoint, body }
-import ./plot { approved, dates, june_to_august, with_plot }
+import ./cooperative { Cooperative, acknowledgment, appoint, body, june_to_august }
+import ./plot { approved, dates, with_plot }
 import ./summer { Summer, with_summer }
 
 with scenarios
@@ -110,7 +110,7 @@ test "the approval that a revoked one replaced doesn't come back" {
 test "a new approval covers revoked days again, and the old one can't be revoked twice" {
   with_summer((coop, summer) => {
     expect coop.revoke(summer.approved).status() == 201
-    again = coop.approve(coop.open_case(summer.north, "2026-06-01", "2026-08-31"), "-2")
+    again = coop.approve(coop.open_case(summer.north), "-2")
     expect again.json_at("approval.changed_days") == changes([june_2, july_5], "hold", "irrigate")
 
     refused = coop.revoke(summer.approved)
@@ -121,8 +121,7 @@ test "a new approval covers revoked days again, and the old one can't be revoked
 
 test "revoking an approval that has been wholly replaced changes nothing, and is closed" {
   with_summer((coop, summer) => {
-    expect coop.approve(coop.open_case(summer.north, "2026-06-01", "2026-08-31"), "-2").status()
-      == 200
+    expect coop.approve(coop.open_case(summer.north), "-2").status() == 200
     revoked = coop.revoke(summer.approved)
     expect revoked.json_at("revocation.changed_days") == "[]"
       and revoked.text_at("status") == "closed"
@@ -181,7 +180,7 @@ test "a revocation is listed and filtered like any case, and kept from other far
 test "a revoked case that was waiting can still be acknowledged, and stays revoked" {
   with_summer((coop, summer) => {
     expect coop.revoke(summer.approved).status() == 201
-    waiting = coop.open_case(summer.north, "2026-06-01", "2026-06-30")
+    waiting = coop.open_case(summer.north, through: "2026-06-30")
     expect coop.approve(waiting, "-2").text_at("status") == "awaiting_farmer"
     (revoked, fay) = (coop.revoke(waiting), coop.fay.client)
     expect fay.get(waiting).text_at("status") == "awaiting_farmer"

@@ -15,8 +15,8 @@ pub data Summer {
 pub fn with_summer(scene: fn(Cooperative, Summer)) {
   with_cooperative(coop => {
     (north, reference) = (coop.field_probe("north"), coop.spare_probe("reference"))
-    certificate = coop.calibrate(reference, "0", "2026-12-31", from: "2026-01-01").text_at("id")
-    comparison = coop.compare((reference, "22"), (north, "24"), "2026-06-10").text_at("id")
+    certificate = coop.calibrate(reference, "0").text_at("id")
+    comparison = coop.compare((reference, "22"), (north, "24")).text_at("id")
     _ = coop.send_readings(north, [
       ("2026-06-02", "06:00", "21"),
       ("2026-06-12", "06:00", "22"),
@@ -24,7 +24,7 @@ pub fn with_summer(scene: fn(Cooperative, Summer)) {
       ("2026-07-05", "06:00", "21.50"),
     ])
 
-    approved = coop.open_case(north, "2026-06-01", "2026-08-31")
+    approved = coop.open_case(north)
     expect coop.approve(approved, "-2").json_at("approval.uncertainty") == "0.70"
     days = acknowledgment(["2026-06-02", "2026-07-05"])
     expect coop.fay.client.post("{approved}/acknowledge", days).text_at("status") == "closed"

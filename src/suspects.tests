@@ -1,7 +1,7 @@
 // Naming the suspects, through the real server.
 import server/scenarios
-import ./cooperative { Cooperative, join }
-import ./plot { Plot, june_to_august, with_plot }
+import ./cooperative { Cooperative, join, june_to_august }
+import ./plot { Plot, with_plot }
 
 with scenarios
 
@@ -96,9 +96,9 @@ test "each group has its own suspects, and a certificate can be one" {
   with_plot((coop, plot) => {
     compare_all(plot)
     (east, west) = (plot.probes["E"], coop.field_probe("west"))
-    _ = coop.calibrate(east, "1", "2026-12-31", from: "2026-01-01")
-    wrong = coop.calibrate(plot.probes["S"], "4", "2026-12-31", from: "2026-01-01").text_at("id")
-    wests = ["20", "25"].map(typed => coop.compare((east, "21"), (west, typed), "2026-06-10"))
+    _ = coop.calibrate(east, "1")
+    wrong = coop.calibrate(plot.probes["S"], "4").text_at("id")
+    wests = ["20", "25"].map(typed => coop.compare((east, "21"), (west, typed)))
 
     expect items(coop)
       == [("1", [(wrong, true)]), ("1", wests.map(it => (it.text_at("id"), false)))]
@@ -108,7 +108,7 @@ test "each group has its own suspects, and a certificate can be one" {
 
 test "suspects are in the order recorded, whatever their dates" {
   with_plot((coop, plot) => {
-    south = coop.calibrate(plot.probes["S"], "4", "2026-06-30", from: "2026-01-01").text_at("id")
+    south = coop.calibrate(plot.probes["S"], "4", through: "2026-06-30").text_at("id")
     (rn, ns) = (plot.compare("RN", date: "2026-08-10"), plot.compare("NS"))
     expect items(coop) == [("1", [plot.certificate, south, rn, ns].map(id => (id, false)))]
   })

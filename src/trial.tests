@@ -1,7 +1,7 @@
 // Trying a withdrawal with `without`, through the real server.
 import server/scenarios { Reply }
-import ./cooperative { join }
-import ./plot { Plot, june_to_august, with_plot }
+import ./cooperative { join, june_to_august }
+import ./plot { Plot, with_plot }
 
 with scenarios
 
