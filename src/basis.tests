@@ -1,33 +1,9 @@
 import tasks
 import server/scenarios { kill, start }
-import ./cooperative { Cooperative, acknowledgment, appoint, body, with_cooperative }
+import ./cooperative { Cooperative, acknowledgment, appoint, body }
+import ./plot { with_plot }
 
 with scenarios
-
-// The ids of a reference that's certified for 2026, and of Fay's probe.
-data Pair { reference: Text, north: Text }
-
-fn with_pair(scene: fn(Cooperative, Pair)) {
-  with_cooperative(coop => {
-    pair = Pair { reference: coop.spare_probe("reference"), north: coop.field_probe("north") }
-    expect coop.calibrate(pair.reference, "0.3", certificate: "L-204").status() == 201
-    scene(coop, pair)
-  })
-}
-
-// Returns the comparison's id.
-fn compare_on_june_10(coop: Cooperative, pair: Pair) -> Text {
-  coop.compare((pair.reference, "22"), (pair.north, "24")).text_at("id")
-}
-
-fn open_for_summer(coop: Cooperative, probe: Str) -> Text { coop.open_case(probe) }
-
-// Returns the case's path.
-fn approve_for_summer(coop: Cooperative, probe: Str, offset: Str) -> Text {
-  path = open_for_summer(coop, probe)
-  expect coop.approve(path, offset).status() == 200
-  path
-}
 
 const year = `"valid":{"from":"2026-01-01","through":"2026-12-31"}`
 
@@ -59,10 +35,10 @@ fn expect_no_basis(coop: Cooperative, path: Str) {
 }
 
 test "a basis leads from the certificate to the probe, before and after it's acknowledged" {
-  with_pair((coop, pair) => {
-    _ = compare_on_june_10(coop, pair)
-    _ = coop.send_readings(pair.north, [("2026-06-02", "06:00", "21")])
-    path = approve_for_summer(coop, pair.north, "-1.7")
+  with_plot(reference_offset: "0.3", (coop, plot) => {
+    _ = plot.compare("RN")
+    _ = coop.send_readings(plot.north, [("2026-06-02", "06:00", "21")])
+    path = coop.approved_case(plot.north, "-1.7")
     expect_basis(coop, path, [l_204, june_10])
     shown = coop.fay.client.get(path)
     expect not shown.contains(`"chain"`) and not shown.contains(`"review"`)
@@ -74,11 +50,10 @@ test "a basis leads from the certificate to the probe, before and after it's ack
 }
 
 test "a comparison is shown from the laboratory's side, whichever way round it was typed" {
-  with_pair((coop, pair) => {
-    _ = compare_on_june_10(coop, pair)
-    south = coop.field_probe("south")
-    _ = coop.compare((south, "23.5"), (pair.north, "25"), "2026-06-12", "0.4")
-    path = approve_for_summer(coop, south, "-0.2")
+  with_plot(reference_offset: "0.3", (coop, plot) => {
+    _ = plot.compare("RN")
+    _ = coop.compare((plot.south, "23.5"), (plot.north, "25"), "2026-06-12", "0.4")
+    path = coop.approved_case(plot.south, "-0.2")
     expect coop.fay.client.get(path).json_at("approval.uncertainty") == "1.10"
     june_12 = compared("2026-06-12", "0.40", side("north", "25.00"), side("south", "23.50"))
     expect_basis(coop, path, [l_204, june_10, june_12])
@@ -86,20 +61,20 @@ test "a comparison is shown from the laboratory's side, whichever way round it w
 }
 
 test "a probe's own certificate is its whole basis" {
-  with_pair((coop, pair) => {
-    _ = coop.calibrate(pair.north, "-1.5", certificate: "L-300", uncertainty: "0.25")
-    path = approve_for_summer(coop, pair.north, "-1.5")
+  with_plot(reference_offset: "0.3", (coop, plot) => {
+    _ = coop.calibrate(plot.north, "-1.5", certificate: "L-300", uncertainty: "0.25")
+    path = coop.approved_case(plot.north, "-1.5")
     expect_basis(coop, path, [certified("north", "L-300", "-1.50", "0.25")])
   })
 }
 
 test "a basis outlasts a withdrawal, better evidence, a replacement, a revocation and a restart" {
-  with_pair((coop, pair) => {
-    comparison = compare_on_june_10(coop, pair)
-    first = approve_for_summer(coop, pair.north, "-1.7")
+  with_plot(reference_offset: "0.3", (coop, plot) => {
+    comparison = plot.compare("RN")
+    first = coop.approved_case(plot.north, "-1.7")
     expect coop.withdraw(comparison).status() == 200
-    _ = coop.compare((pair.reference, "22"), (pair.north, "25"), "2026-07-01", "0.3")
-    second = approve_for_summer(coop, pair.north, "-2.7")
+    _ = coop.compare((plot.reference, "22"), (plot.north, "25"), "2026-07-01", "0.3")
+    second = coop.approved_case(plot.north, "-2.7")
     revocation = "/cases/" + coop.revoke(first).text_at("id")
 
     july_1 = compared("2026-07-01", "0.30", side("reference", "22.00"), side("north", "25.00"))
@@ -117,9 +92,9 @@ test "a basis outlasts a withdrawal, better evidence, a replacement, a revocatio
 }
 
 test "only an approved case has a basis, and only when it's asked for by itself" {
-  with_pair((coop, pair) => {
-    comparison = compare_on_june_10(coop, pair)
-    paths = List.filled_by(3, _ => open_for_summer(coop, pair.north))
+  with_plot(reference_offset: "0.3", (coop, plot) => {
+    comparison = plot.compare("RN")
+    paths = List.filled_by(3, _ => coop.open_case(plot.north))
     expect coop.ada.post("{paths[1]}/reject", `{"reason":"no"}`).status() == 200
     approved = coop.approve(paths[2], "-1.7")
     expect approved.status() == 200 and not approved.contains("basis")
@@ -130,18 +105,17 @@ test "only an approved case has a basis, and only when it's asked for by itself"
     expect resting.int_at("items.size") == 1 and not resting.contains("basis")
 
     expect coop.fay.client.get("/measurements/{comparison}").status() == 403
-    expect coop.fay.client.get("/probes/{pair.reference}").status() == 404
+    expect coop.fay.client.get("/probes/{plot.reference}").status() == 404
   })
 }
 
 test "Gus's probe is left out of Fay's basis, even after he leaves, but not of his or the staff's" {
-  with_pair((coop, pair) => {
+  with_plot(reference_offset: "0.3", (coop, plot) => {
     gus = appoint(coop.admin, "gus", "farmer")
     orchard = Cooperative { ..coop, fay: gus }.field_probe("orchard")
-    _ = coop.compare((pair.reference, "22"), (orchard, "27"))
-    _ = coop.compare((pair.north, "24"), (orchard, "28"), "2026-06-12")
-    (his, hers) =
-      (approve_for_summer(coop, orchard, "-4.7"), approve_for_summer(coop, pair.north, "-0.7"))
+    _ = coop.compare((plot.reference, "22"), (orchard, "27"))
+    _ = coop.compare((plot.north, "24"), (orchard, "28"), "2026-06-12")
+    (his, hers) = (coop.approved_case(orchard, "-4.7"), coop.approved_case(plot.north, "-0.7"))
 
     (reference, north) = (side("reference", "22.00"), side("north", "24.00"))
     into = compared("2026-06-10", "0.50", reference, side("orchard", "27.00"))
@@ -163,12 +137,12 @@ test "Gus's probe is left out of Fay's basis, even after he leaves, but not of h
 }
 
 test "Fay isn't shown the certificate of Gus's probe, or the offset that would give his reading" {
-  with_pair((coop, pair) => {
+  with_plot(reference_offset: "0.3", (coop, plot) => {
     orchard =
       Cooperative { ..coop, fay: appoint(coop.admin, "gus", "farmer") }.field_probe("orchard")
     _ = coop.calibrate(orchard, "-1", certificate: "L-777")
-    _ = coop.compare((orchard, "27"), (pair.north, "24"))
-    path = approve_for_summer(coop, pair.north, "2")
+    _ = coop.compare((orchard, "27"), (plot.north, "24"))
+    path = coop.approved_case(plot.north, "2")
     expect coop.tom.get(path).json_at("basis.0") == certified("orchard", "L-777", "-1.00", "0.20")
 
     certificate = body("'kind':'calibration',{year},'uncertainty':0.20")
@@ -178,10 +152,10 @@ test "Fay isn't shown the certificate of Gus's probe, or the offset that would g
 }
 
 test "a basis that's read during a withdrawal, a revocation and an acknowledgment is the same" {
-  with_pair((coop, pair) => {
-    comparison = compare_on_june_10(coop, pair)
-    _ = coop.send_readings(pair.north, [("2026-06-02", "06:00", "21")])
-    (path, days) = (approve_for_summer(coop, pair.north, "-1.7"), acknowledgment(["2026-06-02"]))
+  with_plot(reference_offset: "0.3", (coop, plot) => {
+    comparison = plot.compare("RN")
+    _ = coop.send_readings(plot.north, [("2026-06-02", "06:00", "21")])
+    (path, days) = (coop.approved_case(plot.north, "-1.7"), acknowledgment(["2026-06-02"]))
     _ = simulate(only: [], () => tasks.map_index(4, i => match i {
       0 => expect coop.withdraw(comparison).status() == 200
       1 => expect coop.revoke(path).status() == 201

@@ -2,7 +2,7 @@ import server/scenarios { TestClient, kill, start }
 import ./cooperative {
   Cooperative, acknowledgment, appoint, body, june_to_august, with_cooperative,
 }
-import ./summer { with_summer }
+import ./plot { with_summer }
 
 with scenarios
 
@@ -73,9 +73,9 @@ test "a certificate and a case may run on into the future" {
 }
 
 test "an agronomist who names the uncertainty is refused if the evidence gives another" {
-  with_summer((coop, summer) => {
-    _ = coop.compare((summer.reference, "22"), (summer.north, "24"), "2026-06-11", "40")
-    path = coop.open_case(summer.north, through: "2026-06-30")
+  with_summer((coop, plot, summer) => {
+    _ = coop.compare((plot.reference, "22"), (plot.north, "24"), "2026-06-11", "40")
+    path = coop.open_case(plot.north, through: "2026-06-30")
     expect coop.withdraw(summer.comparison).status() == 200
 
     for wrong in ["0.7", "40.19", "40.21", "0", "200"] {
@@ -93,12 +93,12 @@ test "an agronomist who names the uncertainty is refused if the evidence gives a
 }
 
 test "an approval's other refusals come before the one for its uncertainty" {
-  with_summer((coop, summer) => {
-    _ = coop.compare((summer.reference, "22"), (summer.north, "30"), "2026-06-11")
+  with_summer((coop, plot, summer) => {
+    _ = plot.compare("RN", "30", "2026-06-11")
     for (path, code) in [
       (summer.approved, "already_decided"),
-      (coop.open_case(summer.north, "2026-05-01", "2026-05-31"), "no_chain"),
-      (coop.open_case(summer.north, through: "2026-06-30"), "contradicted"),
+      (coop.open_case(plot.north, "2026-05-01", "2026-05-31"), "no_chain"),
+      (coop.open_case(plot.north, through: "2026-06-30"), "contradicted"),
     ] {
       expect coop.ada.post("{path}/approve", `{"offset":-2,"uncertainty":9}`).text_at("error")
         == code
@@ -217,8 +217,7 @@ fn ModelDay.advice(self) -> Text? {
 // Approves a case on a certificate of its own, and withdraws that to make way for the next one.
 fn correct(coop: Cooperative, probe: Str, from: Str, through: Str, offset: Offset) -> Text {
   certificate = coop.calibrate(probe, "{offset}").text_at("id")
-  path = coop.open_case(probe, from, through)
-  expect coop.approve(path, "{offset}").status() == 200
+  path = coop.approved_case(probe, "{offset}", from, through)
   expect coop.withdraw(certificate).status() == 200
   path
 }

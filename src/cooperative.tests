@@ -72,7 +72,7 @@ pub fn Cooperative.calibrate(
   offset: Str,
   from: Str = "2026-01-01",
   through: Str = "2026-12-31",
-  certificate: Str = "L-1",
+  certificate: Str = "L-204",
   uncertainty: Str = "0.2",
 ) -> Reply {
   valid = body("'from':'{from}','through':'{through}'")
@@ -124,8 +124,27 @@ pub fn Cooperative.approve(self, case_path: Str, offset: Str) -> Reply {
   @ada.post("{case_path}/approve", body("'offset':{offset}"))
 }
 
+// Opens and approves a case, and returns its path.
+pub fn Cooperative.approved_case(
+  self,
+  probe: Str,
+  offset: Str,
+  from: Str = "2026-06-01",
+  through: Str = "2026-08-31",
+) -> Text {
+  path = @open_case(probe, from, through)
+  expect @approve(path, offset).status() == 200
+  path
+}
+
 pub fn Cooperative.revoke(self, case_path: Str) -> Reply {
   @ada.post("{case_path}/revoke", `{"reason":"wrong certificate"}`)
+}
+
+// Spans of 2026, as JSON.
+pub fn dates(spans: [(Str, Str)]) -> Text {
+  items = spans.map(((from, through)) => body("'from':'2026-{from}','through':'2026-{through}'"))
+  "[{items.join(",")}]"
 }
 
 pub fn acknowledgment(days: [Str]) -> Text {

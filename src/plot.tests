@@ -1,59 +1,70 @@
-// A scene that several tests begin from. A reference is certified for 2026, and Fay has three
+// The scenes that most tests begin from. A reference is certified for 2026, and Fay has three
 // probes. In the same soil the reference reads 22, north 24, south 23 and east 21.
-import ./cooperative { Cooperative, body, june_to_august, with_cooperative }
+import ./cooperative { Cooperative, acknowledgment, june_to_august, with_cooperative }
 
-// `probes` has each probe's id, by its initial.
-pub data Plot { coop: Cooperative, probes: Map<Text, Text>, certificate: Text }
+// The ids of the reference's certificate, and of the probes.
+pub data Plot {
+  coop: Cooperative,
+  certificate: Text,
+  reference: Text,
+  north: Text,
+  south: Text,
+  east: Text,
+}
 
-pub fn with_plot(scene: fn(Cooperative, Plot)) {
+pub fn with_plot(reference_offset: Str = "0", scene: fn(Cooperative, Plot)) {
   with_cooperative(coop => {
     reference = coop.spare_probe("reference")
-    var probes = Map<Text, Text>()
-    probes["R"] = reference
-    for initial in ["N", "S", "E"] { probes[initial] = coop.field_probe(initial) }
-    certificate = coop.calibrate(reference, "0").text_at("id")
-    scene(coop, Plot { coop, probes, certificate })
+    scene(coop, Plot {
+      coop,
+      certificate: coop.calibrate(reference, reference_offset).text_at("id"),
+      reference,
+      north: coop.field_probe("north"),
+      south: coop.field_probe("south"),
+      east: coop.field_probe("east"),
+    })
   })
 }
 
-table true_reading(initial: Str) -> Str {
-  "R"  => "22"
-  "N"  => "24"
-  "S"  => "23"
-  else => "21"
+// Compares two probes by their initials, as in "RN", and returns the id. `typed` replaces the
+// second one's reading.
+pub fn Plot.compare(self, pair: Str, typed: Text? = none, date: Str = "2026-06-10") -> Text {
+  (first, second) = (@true_side(pair[..1]), @true_side(pair[1..]))
+  @coop.compare((first.0, first.1), (second.0, typed else second.1), date).text_at("id")
 }
 
-// Compares two probes, as in "RN", and returns the id. `typed` replaces the second one's reading.
-pub fn Plot.compare(self, pair: Str, typed: Text? = none, date: Str = "2026-06-10") -> Text {
-  (first, second) = (pair[..1], pair[1..])
-  reply = @coop.compare(
-    (@probes[first], true_reading(first)),
-    (@probes[second], typed else true_reading(second)),
-    date,
-  )
-
-  reply.text_at("id")
+fn Plot.true_side(self, initial: Str) -> (Text, Text) {
+  match initial {
+    "R" => (@reference, "22")
+    "N" => (@north, "24")
+    "S" => (@south, "23")
+    "E" => (@east, "21")
+    else => panic("no probe has that initial")
+  }
 }
 
 // The path of a probe's proposal for June through August.
-pub fn Plot.proposal(self, initial: Str) -> Text {
-  "/probes/{@probes[initial]}/proposal?{june_to_august}"
-}
+pub fn proposal_path(probe: Str) -> Text { "/probes/{probe}/proposal?{june_to_august}" }
 
-// Opens a case for north, and returns its path.
-pub fn Plot.open_case(self, from: Str = "2026-06-01", through: Str = "2026-08-31") -> Text {
-  @coop.open_case(@probes["N"], from, through)
-}
+// The id of north's comparison with the reference, and the path of the case that it led to.
+pub data Summer { comparison: Text, approved: Text }
 
-// Spans of 2026, as JSON.
-pub fn dates(spans: [(Str, Str)]) -> Text {
-  items = spans.map(((from, through)) => body("'from':'2026-{from}','through':'2026-{through}'"))
-  "[{items.join(",")}]"
-}
+// The plot later on. North has readings, its case for June through August was approved at -2.00,
+// give or take 0.70, and Fay has acknowledged it.
+pub fn with_summer(scene: fn(Cooperative, Plot, Summer)) {
+  with_plot((coop, plot) => {
+    comparison = plot.compare("RN")
+    _ = coop.send_readings(plot.north, [
+      ("2026-06-02", "06:00", "21"),
+      ("2026-06-12", "06:00", "22"),
+      ("2026-06-20", "06:00", "19"),
+      ("2026-07-05", "06:00", "21.50"),
+    ])
 
-// Approves a case for north, and returns its path.
-pub fn approved(plot: Plot, offset: Str, from: Str = "06-01", through: Str = "08-31") -> Text {
-  path = plot.open_case("2026-{from}", "2026-{through}")
-  expect plot.coop.approve(path, offset).status() == 200
-  path
+    approved = coop.open_case(plot.north)
+    expect coop.approve(approved, "-2").json_at("approval.uncertainty") == "0.70"
+    days = acknowledgment(["2026-06-02", "2026-07-05"])
+    expect coop.fay.client.post("{approved}/acknowledge", days).text_at("status") == "closed"
+    scene(coop, plot, Summer { comparison, approved })
+  })
 }

@@ -15,15 +15,15 @@ fn with_key(coop: Cooperative) -> Cooperative {
 
 // Records a measurement of north, with this as its reading or its offset.
 fn send(coop: Cooperative, plot: Plot, kind: Kind, value: Str) -> Reply {
-  north = plot.probes["N"]
+  north = plot.north
   match kind {
-    :comparison => coop.compare((plot.probes["R"], "22"), (north, value))
+    :comparison => coop.compare((plot.reference, "22"), (north, value))
     :calibration => coop.calibrate(north, value)
   }
 }
 
 fn count(plot: Plot) -> Int {
-  plot.coop.ada.get("/probes/{plot.probes["N"]}/measurements").int_at("items.size")
+  plot.coop.ada.get("/probes/{plot.north}/measurements").int_at("items.size")
 }
 
 // Each suspect's id, with whether it's certain. One withdrawal has to be enough.

@@ -1,7 +1,7 @@
 // Finding the offsets that rest on a measurement, through the real server.
 import server/scenarios { kill, start }
-import ./cooperative { Cooperative, acknowledgment, join, june_to_august }
-import ./plot { approved, dates, with_plot }
+import ./cooperative { Cooperative, acknowledgment, dates, join, june_to_august }
+import ./plot { with_plot }
 
 with scenarios
 
@@ -16,9 +16,12 @@ fn resting_on(coop: Cooperative, measurement: Str) -> List<(Text, Text)> {
 test "a case is listed with the dates that no later approval has taken, until it's revoked" {
   with_plot((coop, plot) => {
     rn = plot.compare("RN")
-    a = (approved(plot, "-2"), dates([("06-01", "06-30"), ("08-01", "08-31")]))
+    a = (coop.approved_case(plot.north, "-2"), dates([("06-01", "06-30"), ("08-01", "08-31")]))
     _ = plot.compare("RN", "25", "2026-07-10")
-    b = (approved(plot, "-3", "07-01", "07-31"), dates([("07-01", "07-31")]))
+    b = (
+      coop.approved_case(plot.north, "-3", "2026-07-01", "2026-07-31"),
+      dates([("07-01", "07-31")]),
+    )
     expect resting_on(coop, rn) == [a] and resting_on(coop, plot.certificate) == [a, b]
 
     expect coop.withdraw(plot.certificate).status() == 200
@@ -38,7 +41,7 @@ test "a case is listed with the dates that no later approval has taken, until it
 test "a case that was wholly replaced isn't listed, even once its replacement is revoked" {
   with_plot((coop, plot) => {
     rn = plot.compare("RN")
-    (_, second) = (approved(plot, "-2"), approved(plot, "-2"))
+    (_, second) = (coop.approved_case(plot.north, "-2"), coop.approved_case(plot.north, "-2"))
     expect resting_on(coop, rn) == [(second, dates([("06-01", "08-31")]))]
     expect coop.revoke(second).status() == 201
     expect resting_on(coop, rn) == []
@@ -48,10 +51,10 @@ test "a case that was wholly replaced isn't listed, even once its replacement is
 test "only an approved chain counts, and another probe's approval replaces nothing" {
   with_plot((coop, plot) => {
     (rn, ns, unused) = (plot.compare("RN"), plot.compare("NS"), plot.compare("RE"))
-    (_, rejected) = (plot.open_case(), plot.open_case())
+    (_, rejected) = (coop.open_case(plot.north), coop.open_case(plot.north))
     expect coop.ada.post("{rejected}/reject", `{"reason":"no"}`).status() == 200
-    south = coop.open_case(plot.probes["S"])
-    north = approved(plot, "-2")
+    south = coop.open_case(plot.south)
+    north = coop.approved_case(plot.north, "-2")
     expect coop.approve(south, "-1").status() == 200
 
     // A shorter chain comes too late for south's approval.
@@ -65,10 +68,13 @@ test "only an approved chain counts, and another probe's approval replaces nothi
 
 test "cases are paged and shown as in /cases, before and after the farmer acknowledges" {
   with_plot((coop, plot) => {
-    _ = coop.send_readings(plot.probes["N"], [("2026-06-02", "06:00", "21")])
+    _ = coop.send_readings(plot.north, [("2026-06-02", "06:00", "21")])
     _ = plot.compare("RN")
-    (a, _) = (approved(plot, "-2"), approved(plot, "-2", "06-10", "06-10"))
-    _ = plot.open_case()
+    (a, _) = (
+      coop.approved_case(plot.north, "-2"),
+      coop.approved_case(plot.north, "-2", "2026-06-10", "2026-06-10"),
+    )
+    _ = coop.open_case(plot.north)
     if each(false, true) {
       expect coop.fay.client.post("{a}/acknowledge", acknowledgment(["2026-06-02"])).status() == 200
     }
@@ -89,7 +95,7 @@ test "a made-up measurement gets 404, and anyone but staff gets 403 whatever the
   with_plot((coop, plot) => {
     expect coop.ada.get("/measurements/nothing/cases").status() == 404
     rn = plot.compare("RN")
-    _ = approved(plot, "-2")
+    _ = coop.approved_case(plot.north, "-2")
     for client in [coop.fay.client, coop.admin, join("newcomer").client] {
       usual = client.get("/contradictions?{june_to_august}")
       for id in [rn, "nothing"] {

@@ -1,14 +1,13 @@
 // Taking back an approval, through the real server.
 import server/scenarios { Reply, kill, start }
-import ./cooperative { Cooperative, acknowledgment, appoint, body, june_to_august }
-import ./plot { approved, dates, with_plot }
-import ./summer { Summer, with_summer }
+import ./cooperative { Cooperative, acknowledgment, appoint, body, dates, june_to_august }
+import ./plot { Plot, with_plot, with_summer }
 
 with scenarios
 
 // Fay's offset and advice for June 2, June 12, June 20 and July 5.
-fn advised(coop: Cooperative, summer: Summer) -> List<Text> {
-  reply = coop.fay.client.get("/probes/{summer.north}/advice?from=2026-06-01&through=2026-08-31")
+fn advised(coop: Cooperative, plot: Plot) -> List<Text> {
+  reply = coop.fay.client.get("/probes/{plot.north}/advice?{june_to_august}")
   List.filled_by(reply.int_at("items.size"), at => {
     reply.json_at("items.{at}.offset") + " " + reply.text_at("items.{at}.advice")
   })
@@ -32,9 +31,9 @@ fn without_cleared(revoked: Reply) -> Text {
 }
 
 test "revoking needs no chain, removes the offset at once, and waits for the farmer" {
-  with_summer((coop, summer) => {
-    expect coop.withdraw(summer.certificate).status() == 200
-    expect advised(coop, summer) == corrected
+  with_summer((coop, plot, summer) => {
+    expect coop.withdraw(plot.certificate).status() == 200
+    expect advised(coop, plot) == corrected
     before = coop.ada.get(summer.approved)
 
     revoked = coop.revoke(summer.approved)
@@ -53,7 +52,7 @@ test "revoking needs no chain, removes the offset at once, and waits for the far
       start([])
     }
 
-    expect advised(coop, summer) == uncorrected
+    expect advised(coop, plot) == uncorrected
     expect fay.get(path).body == without_cleared(revoked)
     for absent in [`"approval"`, `"chain"`] { expect not coop.ada.get(path).body.contains(absent) }
 
@@ -74,66 +73,66 @@ test "revoking needs no chain, removes the offset at once, and waits for the far
 }
 
 test "no loop blocks a revocation" {
-  with_summer((coop, summer) => {
-    _ = coop.compare((summer.reference, "22"), (summer.north, "30"), "2026-06-11")
+  with_summer((coop, plot, summer) => {
+    _ = plot.compare("RN", "30", "2026-06-11")
     expect coop.ada.get(summer.approved).text_at("review.verdict") == "contradicted"
     expect coop.revoke(summer.approved).status() == 201
   })
 }
 
 // Returns the case's path.
-fn approve_july(coop: Cooperative, summer: Summer) -> Text {
-  _ = coop.compare((summer.reference, "22"), (summer.north, "25"), "2026-07-10")
-  july = coop.open_case(summer.north, "2026-07-01", "2026-07-31")
+fn approve_july(coop: Cooperative, plot: Plot) -> Text {
+  _ = plot.compare("RN", "25", "2026-07-10")
+  july = coop.open_case(plot.north, "2026-07-01", "2026-07-31")
   expect coop.approve(july, "-3").json_at("approval.changed_days") == "[]"
   july
 }
 
 test "days that a later approval covers keep their offset" {
-  with_summer((coop, summer) => {
-    _ = approve_july(coop, summer)
+  with_summer((coop, plot, summer) => {
+    _ = approve_july(coop, plot)
     expect coop.revoke(summer.approved).json_at("revocation.changed_days") == changes([june_2])
-    expect advised(coop, summer) == uncorrected[..3] + ["-3.00 irrigate"]
+    expect advised(coop, plot) == uncorrected[..3] + ["-3.00 irrigate"]
   })
 }
 
 test "the approval that a revoked one replaced doesn't come back" {
-  with_summer((coop, summer) => {
-    july = approve_july(coop, summer)
+  with_summer((coop, plot, summer) => {
+    july = approve_july(coop, plot)
     expect coop.revoke(july).json_at("revocation.changed_days") == changes([july_5])
-    expect advised(coop, summer) == corrected[..3] + ["0.00 hold"]
+    expect advised(coop, plot) == corrected[..3] + ["0.00 hold"]
     expect coop.revoke(summer.approved).json_at("revocation.changed_days") == changes([june_2])
-    expect advised(coop, summer) == uncorrected
+    expect advised(coop, plot) == uncorrected
   })
 }
 
 test "a new approval covers revoked days again, and the old one can't be revoked twice" {
-  with_summer((coop, summer) => {
+  with_summer((coop, plot, summer) => {
     expect coop.revoke(summer.approved).status() == 201
-    again = coop.approve(coop.open_case(summer.north), "-2")
+    again = coop.approve(coop.open_case(plot.north), "-2")
     expect again.json_at("approval.changed_days") == changes([june_2, july_5], "hold", "irrigate")
 
     refused = coop.revoke(summer.approved)
     expect refused.status() == 409 and refused.text_at("error") == "already_revoked"
-    expect advised(coop, summer) == corrected
+    expect advised(coop, plot) == corrected
   })
 }
 
 test "revoking an approval that has been wholly replaced changes nothing, and is closed" {
-  with_summer((coop, summer) => {
-    expect coop.approve(coop.open_case(summer.north), "-2").status() == 200
+  with_summer((coop, plot, summer) => {
+    _ = coop.approved_case(plot.north, "-2")
     revoked = coop.revoke(summer.approved)
     expect revoked.json_at("revocation.changed_days") == "[]"
       and revoked.text_at("status") == "closed"
     expect coop.fay.client.post("{path_of(revoked)}/acknowledge", acknowledgment([]))
         .text_at("error")
       == "not_awaiting_farmer"
-    expect advised(coop, summer) == corrected
+    expect advised(coop, plot) == corrected
   })
 }
 
 test "only an agronomist revokes, only an approval, and a revocation can't be decided" {
-  with_summer((coop, summer) => {
+  with_summer((coop, plot, summer) => {
     why = `{"reason":"no"}`
     for client in [coop.tom, coop.fay.client, coop.admin] {
       refused = client.post("{summer.approved}/revoke", why)
@@ -145,7 +144,7 @@ test "only an agronomist revokes, only an approval, and a revocation can't be de
       expect coop.ada.post("{summer.approved}/revoke", sent).status() == 400
     }
 
-    (open, rejected) = (coop.open_case(summer.north), coop.open_case(summer.north))
+    (open, rejected) = (coop.open_case(plot.north), coop.open_case(plot.north))
     expect coop.ada.post("{rejected}/reject", why).status() == 200
     revocation = path_of(coop.revoke(summer.approved))
     for path in [open, rejected, revocation] {
@@ -160,9 +159,9 @@ test "only an agronomist revokes, only an approval, and a revocation can't be de
 }
 
 test "a revocation is listed and filtered like any case, and kept from other farmers" {
-  with_summer((coop, summer) => {
+  with_summer((coop, plot, summer) => {
     (revoked, fay) = (coop.revoke(summer.approved), coop.fay.client)
-    expect fay.get("/cases?status=awaiting_farmer&probe={summer.north}").json_at("items")
+    expect fay.get("/cases?status=awaiting_farmer&probe={plot.north}").json_at("items")
       == "[{without_cleared(revoked)}]"
     closed = fay.get("/cases?status=closed")
     expect closed.int_at("items.size") == 1
@@ -178,9 +177,9 @@ test "a revocation is listed and filtered like any case, and kept from other far
 }
 
 test "a revoked case that was waiting can still be acknowledged, and stays revoked" {
-  with_summer((coop, summer) => {
+  with_summer((coop, plot, summer) => {
     expect coop.revoke(summer.approved).status() == 201
-    waiting = coop.open_case(summer.north, through: "2026-06-30")
+    waiting = coop.open_case(plot.north, through: "2026-06-30")
     expect coop.approve(waiting, "-2").text_at("status") == "awaiting_farmer"
     (revoked, fay) = (coop.revoke(waiting), coop.fay.client)
     expect fay.get(waiting).text_at("status") == "awaiting_farmer"
@@ -189,16 +188,16 @@ test "a revoked case that was waiting can still be acknowledged, and stays revok
     expect closed.text_at("status") == "closed"
       and closed.text_at("revoked_by") == revoked.text_at("id")
     expect fay.get(path_of(revoked)).text_at("status") == "awaiting_farmer"
-    expect advised(coop, summer) == uncorrected
+    expect advised(coop, plot) == uncorrected
   })
 }
 
 test "the reply to revoking says whether it took the offset out of use, and no other reply does" {
   with_plot((coop, plot) => {
-    (north, fay) = (plot.probes["N"], coop.fay.client)
+    (north, fay) = (plot.north, coop.fay.client)
     _ = plot.compare("RN")
     _ = coop.send_readings(north, [(june_2, "06:00", "21")])
-    (a, b) = (approved(plot, "-2"), approved(plot, "-2"))
+    (a, b) = (coop.approved_case(plot.north, "-2"), coop.approved_case(plot.north, "-2"))
 
     first = coop.revoke(a)
     expect first.status() == 201 and first.text_at("status") == "closed"
@@ -224,7 +223,10 @@ test "the reply to revoking says whether it took the offset out of use, and no o
 test "a revocation clears the dates that no later approval took, even with no readings" {
   with_plot((coop, plot) => {
     for date in ["2026-06-10", "2026-07-10"] { _ = plot.compare("RN", date: date) }
-    (a, b) = (approved(plot, "-2"), approved(plot, "-2", "07-01", "07-31"))
+    (a, b) = (
+      coop.approved_case(plot.north, "-2"),
+      coop.approved_case(plot.north, "-2", "2026-07-01", "2026-07-31"),
+    )
     if each(false, true) {
       expect coop.revoke(b).json_at("cleared") == dates([("07-01", "07-31")])
     }

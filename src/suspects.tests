@@ -1,7 +1,7 @@
 // Naming the suspects, through the real server.
 import server/scenarios
 import ./cooperative { Cooperative, join, june_to_august }
-import ./plot { Plot, with_plot }
+import ./plot { Plot, proposal_path, with_plot }
 
 with scenarios
 
@@ -46,7 +46,7 @@ test "one mistyped comparison of six is certain, and withdrawing it unblocks the
 
     expect coop.withdraw(ns).status() == 200
     expect items(coop) == []
-    proposal = coop.ada.get(plot.proposal("N"))
+    proposal = coop.ada.get(proposal_path(plot.north))
     expect proposal.text_at("verdict") == "supported"
     expect proposal.json_at("offset") == "-2.00" and proposal.json_at("uncertainty") == "0.70"
   })
@@ -95,9 +95,9 @@ test "two comparisons are suspects only if they differ by more than their uncert
 test "each group has its own suspects, and a certificate can be one" {
   with_plot((coop, plot) => {
     compare_all(plot)
-    (east, west) = (plot.probes["E"], coop.field_probe("west"))
+    (east, west) = (plot.east, coop.field_probe("west"))
     _ = coop.calibrate(east, "1")
-    wrong = coop.calibrate(plot.probes["S"], "4").text_at("id")
+    wrong = coop.calibrate(plot.south, "4").text_at("id")
     wests = ["20", "25"].map(typed => coop.compare((east, "21"), (west, typed)))
 
     expect items(coop)
@@ -108,7 +108,7 @@ test "each group has its own suspects, and a certificate can be one" {
 
 test "suspects are in the order recorded, whatever their dates" {
   with_plot((coop, plot) => {
-    south = coop.calibrate(plot.probes["S"], "4", through: "2026-06-30").text_at("id")
+    south = coop.calibrate(plot.south, "4", through: "2026-06-30").text_at("id")
     (rn, ns) = (plot.compare("RN", date: "2026-08-10"), plot.compare("NS"))
     expect items(coop) == [("1", [plot.certificate, south, rn, ns].map(id => (id, false)))]
   })

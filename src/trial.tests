@@ -1,14 +1,14 @@
 // Trying a withdrawal with `without`, through the real server.
 import server/scenarios { Reply }
 import ./cooperative { join, june_to_august }
-import ./plot { Plot, with_plot }
+import ./plot { Plot, proposal_path, with_plot }
 
 with scenarios
 
 // Every route that takes `without`.
 fn trial_paths(plot: Plot) -> List<Text> {
   ["/contradictions?{june_to_august}", "/suspects?{june_to_august}"]
-    + plot.probes.keys().map(initial => plot.proposal(initial))
+    + [plot.reference, plot.north, plot.south, plot.east].map(probe => proposal_path(probe))
 }
 
 fn verdict(reply: Reply) -> Text {
@@ -18,7 +18,7 @@ fn verdict(reply: Reply) -> Text {
 test "trying a withdrawal changes the proposal, but not the evidence, the case or its approval" {
   with_plot((coop, plot) => {
     (rn, rs, ns) = (plot.compare("RN"), plot.compare("RS"), plot.compare("NS", "32"))
-    (path, proposal) = (plot.open_case(), plot.proposal("N"))
+    (path, proposal) = (coop.open_case(plot.north), proposal_path(plot.north))
     before = coop.ada.get(proposal)
     expect before.text_at("verdict") == "contradicted"
 
@@ -56,7 +56,7 @@ test "`without` takes 1 to 20 ids, which may be repeated, withdrawn or outside t
         ("{ns}&without={early}", "bad_request"),
         ("{ns},nothing", "unknown_measurement"),
         ("{ns},", "unknown_measurement"),
-        ("{plot.probes["N"]}", "unknown_measurement"),
+        ("{plot.north}", "unknown_measurement"),
         ("f".repeat(10_000), "unknown_measurement"),
       ] {
         refused = coop.ada.get("{path}&without={listed}")
