@@ -2,7 +2,7 @@
 // tries every triple of the scene's words as a probe's `id`, `from` and `through`.
 import server/scenarios { Reply, TestClient, fill_in_path, served_routes }
 import ./cooperative {
-  Cooperative, acknowledgment, appoint, body, june_to_august, with_cooperative,
+  Cooperative, Person, acknowledgment, appoint, body, june_to_august, with_cooperative,
 }
 
 with scenarios
@@ -10,16 +10,11 @@ with scenarios
 data Field { probe: Text, case_id: Text }
 
 // Gives the farmer a probe, and an open case whose approval would change June 2.
-fn add_field(coop: Cooperative, name: Str) -> Field {
-  (probe, _) = coop.traced_probe(name)
+fn add_field(coop: Cooperative, name: Str, farmer: Person) -> Field {
+  (probe, _) = coop.traced_probe(name, farmer)
   readings = [("2026-06-02", "06:00:00", "21"), ("2026-06-03", "06:00:00", "30")]
   expect coop.send_readings(probe, readings).status() == 200
   Field { probe, case_id: coop.open_case(probe).trim_prefix("/cases/") }
-}
-
-// The same staff, working for Gus.
-fn for_gus(coop: Cooperative) -> Cooperative {
-  Cooperative { ..coop, fay: appoint(coop.admin, "gus", "farmer") }
 }
 
 fn transcribed(route: Str, reply: Reply) -> Text {
@@ -85,20 +80,20 @@ fn expect_same(before: [Text], after: [Text]) {
 
 test "nothing that happens to Gus's probe changes a reply to Fay" {
   with_cooperative(coop => {
-    (fay, his) = (coop.fay.client, for_gus(coop))
-    (north, _) = (add_field(coop, "north"), add_field(coop, "south"))
+    (fay, gus) = (coop.fay.client, appoint(coop.admin, "gus", "farmer"))
+    (north, _) = (add_field(coop, "north", coop.fay), add_field(coop, "south", coop.fay))
     expect coop.approve("/cases/{north.case_id}", "-2").status() == 200
     before = transcript(fay, north, Field { probe: "0".repeat(32), case_id: "f".repeat(32) })
     expect before.any(reply => reply.contains("irrigate"))
 
-    orchard = add_field(his, "orchard")
+    orchard = add_field(coop, "orchard", gus)
     expect_same(before, transcript(fay, north, orchard))
 
     path = "/cases/{orchard.case_id}"
     expect coop.approve(path, "-2").text_at("status") == "awaiting_farmer"
     expect_same(before, transcript(fay, north, orchard))
 
-    expect his.fay.client.post("{path}/acknowledge", acknowledgment(["2026-06-02"])).status() == 200
+    expect gus.client.post("{path}/acknowledge", acknowledgment(["2026-06-02"])).status() == 200
     expect coop.ada.post("{coop.open_case(orchard.probe)}/reject", `{"reason":"no"}`).status()
       == 200
     expect_same(before, transcript(fay, north, orchard))
@@ -127,14 +122,14 @@ fn page_through(client: TestClient, list: Str) -> List<(Text, Text?)> {
 
 test "Fay's pages show nothing of the rows before, between and after hers" {
   with_cooperative(coop => {
-    his = for_gus(coop)
-    fields = [his, coop, his, coop, his].map(owner => add_field(owner, "field"))
+    (fay, gus) = (coop.fay, appoint(coop.admin, "gus", "farmer"))
+    fields = [gus, fay, gus, fay, gus].map(farmer => add_field(coop, "field", farmer))
     for list in ["/probes", "/cases"] {
       ids = fields.map(field => if list == "/probes" { field.probe } else { field.case_id })
 
       // Staff skip no row, so a cursor that matches theirs comes from her own item alone.
       first = page_through(coop.ada, list).filter(page => page.0 == ids[1])
-      expect page_through(coop.fay.client, list) == first + [(ids[3], none)]
+      expect page_through(fay.client, list) == first + [(ids[3], none)]
     }
   })
 }

@@ -112,7 +112,7 @@ test "only an approved case has a basis, and only when it's asked for by itself"
 test "Gus's probe is left out of Fay's basis, even after he leaves, but not of his or the staff's" {
   with_plot(reference_offset: "0.3", (coop, plot) => {
     gus = appoint(coop.admin, "gus", "farmer")
-    orchard = Cooperative { ..coop, fay: gus }.field_probe("orchard")
+    orchard = coop.field_probe("orchard", gus)
     _ = coop.compare((plot.reference, "22"), (orchard, "27"))
     _ = coop.compare((plot.north, "24"), (orchard, "28"), "2026-06-12")
     (his, hers) = (coop.approved_case(orchard, "-4.7"), coop.approved_case(plot.north, "-0.7"))
@@ -138,8 +138,7 @@ test "Gus's probe is left out of Fay's basis, even after he leaves, but not of h
 
 test "Fay isn't shown the certificate of Gus's probe, or the offset that would give his reading" {
   with_plot(reference_offset: "0.3", (coop, plot) => {
-    orchard =
-      Cooperative { ..coop, fay: appoint(coop.admin, "gus", "farmer") }.field_probe("orchard")
+    orchard = coop.field_probe("orchard", appoint(coop.admin, "gus", "farmer"))
     _ = coop.calibrate(orchard, "-1", certificate: "L-777")
     _ = coop.compare((orchard, "27"), (plot.north, "24"))
     path = coop.approved_case(plot.north, "2")

@@ -13,14 +13,15 @@ pub fn with_server(scene: fn()) {
 
 pub data Person { id: Text, client: TestClient }
 
-pub fn join(name: Str) -> Person {
-  reply = anonymous().post("/join", "name={name}&password={name}+long+secret", :form)
-  Person { id: reply.text_at("id"), client: as_user(name).with_login(reply) }
-}
+pub fn join(name: Str) -> Person { enter("/join", name) }
 
-pub fn logged_in(name: Str) -> TestClient {
-  reply = anonymous().post("/login", "name={name}&password={name}+long+secret", :form)
-  as_user(name).with_login(reply)
+pub fn log_in(name: Str) -> Person { enter("/login", name) }
+
+pub fn logged_in(name: Str) -> TestClient { log_in(name).client }
+
+fn enter(route: Str, name: Str) -> Person {
+  reply = anonymous().post(route, "name={name}&password={name}+long+secret", :form)
+  Person { id: reply.text_at("id"), client: as_user(name).with_login(reply) }
 }
 
 pub fn appoint(admin: TestClient, name: Str, role: Str) -> Person {
@@ -29,7 +30,8 @@ pub fn appoint(admin: TestClient, name: Str, role: Str) -> Person {
   person
 }
 
-// Tom is a technician, Ada is an agronomist and Fay is a farmer.
+// Tom is a technician, Ada is an agronomist and Fay is a farmer. A helper that takes a `farmer` or
+// a `sender` uses Fay or Tom unless it's given someone else.
 pub data Cooperative { admin: TestClient, tom: TestClient, ada: TestClient, fay: Person }
 
 pub fn with_cooperative(scene: fn(Cooperative)) {
@@ -44,9 +46,9 @@ pub fn with_cooperative(scene: fn(Cooperative)) {
   })
 }
 
-// Registers a probe in Fay's field, which needs water below 20%.
-pub fn Cooperative.field_probe(self, name: Str) -> Text {
-  irrigation = body("'farmer':'{@fay.id}','threshold':20")
+// Registers a probe in the farmer's field, which needs water below 20%.
+pub fn Cooperative.field_probe(self, name: Str, farmer: Person? = none) -> Text {
+  irrigation = body("'farmer':'{(farmer else @fay).id}','threshold':20")
   @tom.post("/probes", body("'name':'{name}','irrigation':{irrigation}")).text_at("id")
 }
 
@@ -55,9 +57,14 @@ pub fn Cooperative.spare_probe(self, name: Str) -> Text {
 }
 
 // Takes the date, the time and the value of each reading.
-pub fn Cooperative.send_readings(self, probe: Str, readings: [(Str, Str, Str)]) -> Reply {
+pub fn Cooperative.send_readings(
+  self,
+  probe: Str,
+  readings: [(Str, Str, Str)],
+  sender: TestClient? = none,
+) -> Reply {
   items = readings.map(((date, at, value)) => body("'date':'{date}','time':'{at}','value':{value}"))
-  @tom.post("/probes/{probe}/readings", body("'readings':[{items.join(",")}]"))
+  (sender else @tom).post("/probes/{probe}/readings", body("'readings':[{items.join(",")}]"))
 }
 
 // Makes a JSON object from its members, which are written with single quotes.
@@ -74,10 +81,11 @@ pub fn Cooperative.calibrate(
   through: Str = "2026-12-31",
   certificate: Str = "L-204",
   uncertainty: Str = "0.2",
+  sender: TestClient? = none,
 ) -> Reply {
   valid = body("'from':'{from}','through':'{through}'")
   finding = "'offset':{offset},'uncertainty':{uncertainty}"
-  @tom.post(
+  (sender else @tom).post(
     "/calibrations",
     body("'probe':'{probe}','certificate':'{certificate}','valid':{valid},{finding}"),
   )
@@ -90,9 +98,13 @@ pub fn Cooperative.compare(
   second: (Str, Str),
   date: Str = "2026-06-10",
   uncertainty: Str = "0.5",
+  sender: TestClient? = none,
 ) -> Reply {
   sides = "'first':{side(first)},'second':{side(second)}"
-  @tom.post("/comparisons", body("'date':'{date}',{sides},'uncertainty':{uncertainty}"))
+  (sender else @tom).post(
+    "/comparisons",
+    body("'date':'{date}',{sides},'uncertainty':{uncertainty}"),
+  )
 }
 
 fn side(pair: (Str, Str)) -> Text { body("'probe':'{pair.0}','reading':{pair.1}") }
@@ -112,9 +124,9 @@ pub fn Cooperative.open_case(
   "/cases/" + @tom.post("/cases", body("'probe':'{probe}','span':{span}")).text_at("id")
 }
 
-// Returns one of Fay's probes, which reads 2 too high, and the reference that showed that.
-pub fn Cooperative.traced_probe(self, name: Str) -> (Text, Text) {
-  (probe, reference) = (@field_probe(name), @spare_probe("reference"))
+// Returns one of the farmer's probes, which reads 2 too high, and the reference that showed that.
+pub fn Cooperative.traced_probe(self, name: Str, farmer: Person? = none) -> (Text, Text) {
+  (probe, reference) = (@field_probe(name, farmer), @spare_probe("reference"))
   expect @calibrate(reference, "0").status() == 201
   expect @compare((probe, "24"), (reference, "22")).status() == 201
   (probe, reference)

@@ -4,14 +4,14 @@ import server/access_test { Customer }
 import server/request_search
 import server/scenarios { power_loss, start }
 import ./cooperative {
-  Cooperative, acknowledgment, appoint, june_to_august, logged_in, with_cooperative, with_server,
+  Cooperative, Person, acknowledgment, appoint, june_to_august, log_in, logged_in, with_cooperative,
 }
 
 with scenarios
 
 // Returns a probe and its open case, whose approval would change the advice for June 2.
-fn case_that_changes_advice(coop: Cooperative, name: Str) -> (Text, Text) {
-  (probe, _) = coop.traced_probe(name)
+fn case_that_changes_advice(coop: Cooperative, name: Str, farmer: Person? = none) -> (Text, Text) {
+  (probe, _) = coop.traced_probe(name, farmer)
   _ = coop.send_readings(probe, [("2026-06-02", "06:00:00", "21")])
   (probe, coop.open_case(probe))
 }
@@ -157,38 +157,27 @@ test "whatever fails, an offset is taken back only together with the case that t
   })
 }
 
-fn with_staff(scene: fn()) {
-  with_server(() => {
-    admin = logged_in("admin")
-    _ = appoint(admin, "tom", "technician")
-    _ = appoint(admin, "ada", "agronomist")
-    scene()
-  })
-}
+fn with_staff(scene: fn()) { with_cooperative(_ => scene()) }
 
 // A customer is a farmer, and the staff serve them all.
 fn set_up_farmer(name: Str) -> Customer {
   admin = logged_in("admin")
-  coop = Cooperative {
-    admin,
-    tom: logged_in("tom"),
-    ada: logged_in("ada"),
-    fay: appoint(admin, name, "farmer"),
-  }
+  coop = Cooperative { admin, tom: logged_in("tom"), ada: logged_in("ada"), fay: log_in("fay") }
+  farmer = appoint(admin, name, "farmer")
 
-  (probe, path) = case_that_changes_advice(coop, name)
+  (probe, path) = case_that_changes_advice(coop, name, farmer)
   _ = coop.approve(path, "-2")
-  _ = coop.fay.client.post("{path}/acknowledge", acknowledgment(["2026-06-02"]))
+  _ = farmer.client.post("{path}/acknowledge", acknowledgment(["2026-06-02"]))
   _ = coop.revoke(path)
   _ = coop.approve(coop.open_case(probe), "-2")
   _ = coop.open_case(probe)
   for part in ["readings", "advice"] {
-    _ = coop.fay.client.get("/probes/{probe}/{part}?{june_to_august}")
+    _ = farmer.client.get("/probes/{probe}/{part}?{june_to_august}")
   }
 
   spare = logged_in(name)
   Customer {
-    people: [coop.fay.client],
+    people: [farmer.client],
     staff: [coop.ada, coop.tom, admin],
     staff_only: [
       "/people/*",

@@ -1,5 +1,5 @@
 import server/scenarios
-import ./cooperative { Cooperative, with_cooperative }
+import ./cooperative { with_cooperative }
 
 with scenarios
 
@@ -46,10 +46,9 @@ test "only a technician records evidence or readings" {
   with_cooperative(coop => {
     (north, south) = (coop.field_probe("north"), coop.field_probe("south"))
     for client in [coop.ada, coop.fay.client, coop.admin] {
-      posing = Cooperative { ..coop, tom: client }
-      expect posing.calibrate(north, "0").status() == 403
-      expect posing.compare((north, "24"), (south, "22")).status() == 403
-      expect posing.send_readings(north, [("2026-06-01", "06:00:00", "20")]).status() == 403
+      expect coop.calibrate(north, "0", sender: client).status() == 403
+      expect coop.compare((north, "24"), (south, "22"), sender: client).status() == 403
+      expect coop.send_readings(north, [("2026-06-01", "06:00:00", "20")], client).status() == 403
     }
   })
 }

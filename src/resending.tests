@@ -1,6 +1,6 @@
 // Sending a measurement again, as after a timeout, through the real server.
 import tasks
-import server/scenarios { Reply, kill, move_clock, power_loss, start }
+import server/scenarios { Reply, TestClient, kill, move_clock, power_loss, start }
 import ./cooperative { Cooperative, appoint, logged_in, june_to_august }
 import ./plot { Plot, with_plot }
 
@@ -8,17 +8,15 @@ with scenarios
 
 type Kind = comparison | calibration
 
-// The same staff, with the technician sending this key.
-fn with_key(coop: Cooperative) -> Cooperative {
-  Cooperative { ..coop, tom: coop.tom.with_header("idempotency-key", "north-june-10") }
+fn with_key(client: TestClient) -> TestClient {
+  client.with_header("idempotency-key", "north-june-10")
 }
 
 // Records a measurement of north, with this as its reading or its offset.
-fn send(coop: Cooperative, plot: Plot, kind: Kind, value: Str) -> Reply {
-  north = plot.north
+fn send(sender: TestClient, plot: Plot, kind: Kind, value: Str) -> Reply {
   match kind {
-    :comparison => coop.compare((plot.reference, "22"), (north, value))
-    :calibration => coop.calibrate(north, value)
+    :comparison => plot.coop.compare((plot.reference, "22"), (plot.north, value), sender: sender)
+    :calibration => plot.coop.calibrate(plot.north, value, sender: sender)
   }
 }
 
@@ -38,8 +36,8 @@ fn suspects(coop: Cooperative) -> List<(Text, Bool)> {
 
 test "a mistake that's sent again under its key counts once, and stays tied with the right one" {
   with_plot((coop, plot) => {
-    (kind, keyed) = (each(Kind.all), with_key(coop))
-    right = send(coop, plot, kind, "23").text_at("id")
+    (kind, keyed) = (each(Kind.all), with_key(coop.tom))
+    right = send(coop.tom, plot, kind, "23").text_at("id")
     var replies: List<Reply> = [send(keyed, plot, kind, "32"), send(keyed, plot, kind, "32")]
     kill()
     start([])
@@ -61,7 +59,7 @@ test "a mistake that's sent again under its key counts once, and stays tied with
 test "a mistake that's sent again with no key counts twice, and outvotes the right one" {
   with_plot((coop, plot) => {
     kind = each(Kind.all)
-    ids = ["23", "32", "32"].map(value => send(coop, plot, kind, value).text_at("id"))
+    ids = ["23", "32", "32"].map(value => send(coop.tom, plot, kind, value).text_at("id"))
     expect count(plot) == 3 and suspects(coop) == [(ids[0], true)]
   })
 }
@@ -69,9 +67,9 @@ test "a mistake that's sent again with no key counts twice, and outvotes the rig
 test "a key lasts a day from its first use, through a new login" {
   with_plot((coop, plot) => {
     kind = each(Kind.all)
-    first = send(with_key(coop), plot, kind, "23").text_at("id")
+    first = send(with_key(coop.tom), plot, kind, "23").text_at("id")
     move_clock(24h - 1m)
-    again = with_key(Cooperative { ..coop, tom: logged_in("tom") })
+    again = with_key(logged_in("tom"))
     expect send(again, plot, kind, "23").text_at("id") == first
     move_clock(2m)
     expect send(again, plot, kind, "23").text_at("id") != first and count(plot) == 2
@@ -81,8 +79,11 @@ test "a key lasts a day from its first use, through a new login" {
 test "a key is its sender's own, and a repeat after a change of role saves nothing" {
   with_plot((coop, plot) => {
     (kind, tim) = (each(Kind.all), appoint(coop.admin, "tim", "technician"))
-    his = with_key(Cooperative { ..coop, tom: tim.client })
-    for sender in [with_key(coop), his] { expect send(sender, plot, kind, "23").status() == 201 }
+    his = with_key(tim.client)
+    for sender in [with_key(coop.tom), his] {
+      expect send(sender, plot, kind, "23").status() == 201
+    }
+
     expect coop.admin.put("/people/{tim.id}/role", `{"role":"agronomist"}`).status() == 204
     expect send(his, plot, kind, "23").text_at("error") == "already_done" and count(plot) == 2
   })
@@ -90,7 +91,7 @@ test "a key is its sender's own, and a repeat after a change of role saves nothi
 
 test "a repeat that races the first try counts once" {
   with_plot((coop, plot) => {
-    (kind, keyed) = (each(Kind.all), with_key(coop))
+    (kind, keyed) = (each(Kind.all), with_key(coop.tom))
     ids = simulate(
       only: [],
       () => tasks.map_index(2, _ => send(keyed, plot, kind, "32").text_at("id")),
@@ -101,7 +102,7 @@ test "a repeat that races the first try counts once" {
 
 test "whatever became of the first try, sending it again under its key leaves one" {
   with_plot((coop, plot) => {
-    (kind, keyed) = (each(Kind.all), with_key(coop))
+    (kind, keyed) = (each(Kind.all), with_key(coop.tom))
     _ = simulate(() => send(keyed, plot, kind, "32"))
     power_loss()
     start([])
