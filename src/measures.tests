@@ -1,9 +1,7 @@
-import ./samples { days }
+import ./samples { between }
 
 type DayOfMonth = Int where 1 <= it <= 12
 type Ends = [DayOfMonth; 2]
-
-fn between(ends: Ends) -> Span { days(min(ends[0], ends[1]), max(ends[0], ends[1])) }
 
 fn Span.minus(self, taken: [Span]) -> List<Span> {
   var left: List<Span> = [self]

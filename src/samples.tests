@@ -7,6 +7,9 @@ pub fn day(number: Int) -> Date { Date.of(2027, 1, number) else panic("that isn'
 
 pub fn days(from: Int, through: Int) -> Span { Span { from: day(from), through: day(through) } }
 
+// The span between two days of the month, whichever comes first.
+pub fn between(ends: [Int]) -> Span { days(min(ends[0], ends[1]), max(ends[0], ends[1])) }
+
 pub const span = days(10, 20)
 
 pub fn measured(from: Str, to: Str, difference: Difference, uncertainty: Uncertainty) -> Link {

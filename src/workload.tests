@@ -14,7 +14,7 @@ import ./records {
 }
 import ./remedies
 import ./review
-import ./samples { day, days, measured, span }
+import ./samples { between, day, days, measured, span }
 import ./state { State }
 
 // The test fails if the work needs more than this.
@@ -160,15 +160,8 @@ test "an ordinary season's suspects take a small part of the time that they're a
 
 test "an approval that has been replaced isn't compared with all the later ones" {
   var stored = State {}
-  signed = Signature { by: "ada", at: Moment.epoch() }
-  proposal = Proposal { offset: 0, uncertainty: 0.2, chain: [measured(laboratory, "a", 0, 0.2)] }
-  for number in 0..2_000 {
-    var added = Case { probe: "a", span, opened: signed }
-    added.approve(Approval { proposal, changed_days: [], signed, sequence: number.zero_pad(4) })
-    stored.cases.insert("{number}", added)
-  }
-
-  first = stored.cases.get("0") else panic("it was just added")
+  first = add_approved(edit stored, span, chain_size: 1)
+  for _ in 1..2_000 { _ = add_approved(edit stored, span, chain_size: 1) }
   with_cpu_limit(50us, () => { expect stored.dates_corrected_by(first) == [] })
 }
 
@@ -202,8 +195,6 @@ test "a probe's advice, approvals and revocations take no more work for its othe
     expect stored.dates_corrected_by(own).size <= later.size + 1
   })
 }
-
-fn between(ends: [DayOfMonth; 2]) -> Span { days(min(ends[0], ends[1]), max(ends[0], ends[1])) }
 
 fn add_bulky(edit stored: State, other: Bulky) {
   day_count = if other.lists_days { bulk } else { 0 }
