@@ -2,7 +2,7 @@ import server/scenarios { TestClient, kill, start }
 import ./cooperative {
   Cooperative, acknowledgment, appoint, body, june_to_august, with_cooperative,
 }
-import ./plot { with_summer }
+import ./plot { with_plot, with_summer }
 
 with scenarios
 
@@ -14,6 +14,26 @@ test "only an agronomist rejects a case, and only once" {
     expect coop.ada.post("{path}/reject", why).text_at("status") == "rejected"
     expect coop.ada.post("{path}/reject", why).text_at("error") == "already_decided"
     expect coop.fay.client.get(path).text_at("rejected.reason") == "wrong dates"
+  })
+}
+
+test "a case needs a registered probe and a forward span, and a reason is at most 4,000 bytes" {
+  with_cooperative(coop => {
+    north = coop.field_probe("north")
+    for (probe, from, through, code) in [
+      ("nothing", "2026-06-01", "2026-08-31", "unknown_probe"),
+      (north[..], "2026-08-31", "2026-06-01", "backward_span"),
+    ] {
+      span = body("'from':'{from}','through':'{through}'")
+      refused = coop.tom.post("/cases", body("'probe':'{probe}','span':{span}"))
+      expect refused.status() == 400 and refused.text_at("error") == code
+    }
+
+    path = coop.open_case(north)
+    for (size, status) in [(4_001, 400), (4_000, 200)] {
+      expect coop.ada.post("{path}/reject", body("'reason':'{"a".repeat(size)}'")).status()
+        == status
+    }
   })
 }
 
@@ -170,6 +190,29 @@ test "a case that changes past advice closes only when its farmer acknowledges t
   })
 }
 
+test "a case waits while its farmer has no role or another one, and she can close it on return" {
+  with_plot((coop, plot) => {
+    _ = plot.compare("RN")
+    _ = coop.send_readings(plot.north, [("2026-06-02", "06:00", "21")])
+    (path, role) = (coop.approved_case(plot.north, "-2"), "/people/{coop.fay.id}/role")
+    (fay, days) = (coop.fay.client, acknowledgment(["2026-06-02"]))
+
+    expect coop.admin.delete(role).status() == 204
+    without_role = fay.post("{path}/acknowledge", days)
+    expect without_role.status() == 403 and without_role.text_at("error") == "no_role"
+
+    expect coop.admin.put(role, `{"role":"technician"}`).status() == 204
+    as_technician = fay.post("{path}/acknowledge", days)
+    expect as_technician.status() == 403 and as_technician.text_at("error") == "wrong_role"
+    expect coop.ada.get(path).text_at("status") == "awaiting_farmer"
+    expect coop.advice(plot.north).text_at("items.0.advice") == "irrigate"
+
+    expect coop.admin.put(role, `{"role":"farmer"}`).status() == 204
+    twice = acknowledgment(["2026-06-02", "2026-06-02"])
+    expect fay.post("{path}/acknowledge", twice).text_at("status") == "closed"
+  })
+}
+
 test "the later approval wins, and lists what it changes from the earlier one" {
   with_cooperative(coop => {
     (north, reference) = coop.traced_probe("north")
@@ -182,8 +225,7 @@ test "the later approval wins, and lists what it changes from the earlier one" {
     _ = coop.compare((north, "23"), (reference, "22"))
     expect coop.approve(approved_last, "-1").json_at("approval.changed_days")
       == `[{"date":"2026-06-03","was":"irrigate","now":"hold"}]`
-    expect coop.ada.get("/probes/{north}/advice?{june_to_august}").json_at("items.2.corrected")
-      == "20.99"
+    expect coop.advice(north).json_at("items.2.corrected") == "20.99"
   })
 }
 

@@ -67,6 +67,11 @@ pub fn Cooperative.send_readings(
   (sender else @tom).post("/probes/{probe}/readings", body("'readings':[{items.join(",")}]"))
 }
 
+// A probe's advice for June through August, as an agronomist gets it.
+pub fn Cooperative.advice(self, probe: Str) -> Reply {
+  @ada.get("/probes/{probe}/advice?{june_to_august}")
+}
+
 // Makes a JSON object from its members, which are written with single quotes.
 pub fn body(members: Str) -> Text { "\{{members.replace("'", "\"")}}" }
 
@@ -151,6 +156,13 @@ pub fn Cooperative.approved_case(
 
 pub fn Cooperative.revoke(self, case_path: Str) -> Reply {
   @ada.post("{case_path}/revoke", `{"reason":"wrong certificate"}`)
+}
+
+// A proposal's verdict, with its offset and uncertainty if it's supported.
+pub fn verdict(proposal: Reply) -> Text {
+  word = proposal.text_at("verdict")
+  if word != "supported" { return word }
+  "{word} {proposal.json_at("offset")} {proposal.json_at("uncertainty")}"
 }
 
 // Spans of 2026, as JSON.

@@ -100,7 +100,7 @@ test "whatever fails, the advice changes only together with the case that tells 
     start([])
 
     is_approved = coop.ada.get(path).text_at("status") == "awaiting_farmer"
-    advised = coop.ada.get("/probes/{north}/advice?{june_to_august}").text_at("items.0.advice")
+    advised = coop.advice(north).text_at("items.0.advice")
     expect advised == if is_approved { "irrigate" } else { "hold" }
     if reply.end is :status(200) { expect is_approved }
   })
@@ -135,8 +135,7 @@ test "a revocation that races a new approval leaves that in use, and both list t
     stages = replies.map(reply => reply.text_at("status"))
     expect stages[0] == stages[1]
     expect replies[0].int_at("cleared.size") == if stages[0] == "closed" { 0 } else { 1 }
-    expect coop.ada.get("/probes/{north}/advice?{june_to_august}").json_at("items.0.offset")
-      == "-2.00"
+    expect coop.advice(north).json_at("items.0.offset") == "-2.00"
   })
 }
 
@@ -151,7 +150,7 @@ test "whatever fails, an offset is taken back only together with the case that t
     is_revoked = coop.ada.get(path).contains("revoked_by")
     expect coop.ada.get("/cases?status=awaiting_farmer").int_at("items.size")
       == if is_revoked { 2 } else { 1 }
-    advised = coop.ada.get("/probes/{north}/advice?{june_to_august}").text_at("items.0.advice")
+    advised = coop.advice(north).text_at("items.0.advice")
     expect advised == if is_revoked { "hold" } else { "irrigate" }
     if reply.end is :status(201) { expect is_revoked }
   })

@@ -29,6 +29,9 @@ test "impossible measurements are refused" {
     expect coop.calibrate("nothing", "0").text_at("error") == "unknown_probe"
     expect coop.calibrate(north, "0", through: "2025-12-31").text_at("error") == "backward_span"
     expect coop.calibrate(north, "-100.01").status() == 400
+
+    early = coop.calibrate(north, "0", "2099-01-01", "2099-12-31")
+    expect early.status() == 400 and early.text_at("error") == "future_date"
   })
 }
 

@@ -1,5 +1,5 @@
 import server/scenarios
-import ./cooperative { appoint, join, with_cooperative }
+import ./cooperative { appoint, body, join, with_cooperative }
 
 with scenarios
 
@@ -31,5 +31,17 @@ test "a probe is registered by a technician, for a real farmer" {
     expect coop.tom.post("/probes", `{"name":" "}`).status() == 400
     stray = `{"name":"north","irrigation":{"farmer":"nobody","threshold":20}}`
     expect coop.tom.post("/probes", stray).text_at("error") == "unknown_farmer"
+  })
+}
+
+test "a page has 1 to 1,000 items, and a name is at most 200 bytes" {
+  with_cooperative(coop => {
+    for (limit, status) in [(1_000, 200), (0, 400), (1_001, 400)] {
+      expect coop.tom.get("/probes?limit={limit}").status() == status
+    }
+
+    for (size, status) in [(200, 201), (201, 400)] {
+      expect coop.tom.post("/probes", body("'name':'{"a".repeat(size)}'")).status() == status
+    }
   })
 }

@@ -1,5 +1,6 @@
 import server/scenarios
-import ./cooperative { june_to_august, with_cooperative }
+import ./cooperative { june_to_august, verdict, with_cooperative }
+import ./plot { Plot, with_plot }
 
 with scenarios
 
@@ -66,5 +67,25 @@ test "a calibration counts in loops if it shares even one day with the span" {
 
     _ = coop.calibrate(reference, "3", through: "2026-06-01")
     expect coop.ada.get(path).text_at("verdict") == "contradicted"
+  })
+}
+
+// The verdicts on north for June, for June through August, and for July through August.
+fn verdicts(plot: Plot) -> List<Text> {
+  [("06-01", "06-30"), ("06-01", "08-31"), ("07-01", "08-31")].map(((from, through)) => {
+    query = "from=2026-{from}&through=2026-{through}"
+    verdict(plot.coop.ada.get("/probes/{plot.north}/proposal?{query}"))
+  })
+}
+
+test "an early recalibration blocks the later dates until the first certificate is cut short" {
+  with_plot((coop, plot) => {
+    for date in ["2026-06-10", "2026-07-10"] { _ = plot.compare("RN", date: date) }
+    expect coop.calibrate(plot.reference, "1", from: "2026-07-01").status() == 201
+    expect verdicts(plot) == ["supported -2.00 0.70", "contradicted", "contradicted"]
+
+    expect coop.withdraw(plot.certificate).status() == 200
+    expect coop.calibrate(plot.reference, "0", through: "2026-06-30").status() == 201
+    expect verdicts(plot) == ["supported -2.00 0.70", "no_chain", "supported -1.00 0.70"]
   })
 }

@@ -1,5 +1,6 @@
 import server/scenarios { wait }
 import ./cooperative { appoint, june_to_august, with_cooperative }
+import ./plot { with_plot }
 
 with scenarios
 
@@ -103,5 +104,21 @@ test "a day's advice comes from its driest reading" {
     expect reply.json_at("items.0.driest") == "19.99"
     expect reply.text_at("items.0.advice") == "irrigate"
     expect reply.text_at("items.1.advice") == "hold"
+  })
+}
+
+test "a corrected value can be below 0 or above 100" {
+  with_plot((coop, plot) => {
+    for pair in ["RN", "RE"] { _ = plot.compare(pair) }
+    for (probe, raw, offset, corrected, advised) in [
+      (plot.north, "0", "-2", "-2.00", "irrigate"),
+      (plot.east, "100", "1", "101.00", "hold"),
+    ] {
+      _ = coop.send_readings(probe, [("2026-06-02", "06:00", raw)])
+      expect coop.approve(coop.open_case(probe), offset).text_at("status") == "closed"
+      day = coop.advice(probe)
+      expect day.json_at("items.0.corrected") == corrected
+      expect day.text_at("items.0.advice") == advised
+    }
   })
 }

@@ -237,3 +237,40 @@ test "a revocation clears the dates that no later approval took, even with no re
     expect revoked.json_at("cleared") == dates([("06-01", "06-30"), ("08-01", "08-31")])
   })
 }
+
+test "a late reading is corrected and reopens no case, but a revocation lists its day" {
+  with_plot((coop, plot) => {
+    _ = plot.compare("RN")
+    path = coop.approved_case(plot.north, "-2")
+    expect coop.send_readings(plot.north, [(june_2, "06:00", "21")]).status() == 200
+    day = coop.advice(plot.north)
+    expect day.json_at("items.0.corrected") == "19.00"
+    expect day.text_at("items.0.advice") == "irrigate"
+
+    shown = coop.fay.client.get(path)
+    expect shown.text_at("status") == "closed" and shown.json_at("approval.changed_days") == "[]"
+
+    revoked = coop.revoke(path)
+    expect revoked.text_at("status") == "awaiting_farmer"
+    expect revoked.json_at("revocation.changed_days") == changes([june_2], "irrigate", "hold")
+  })
+}
+
+test "a probe that gives no advice is corrected and put back, with no days to acknowledge" {
+  with_plot((coop, plot) => {
+    spare = coop.spare_probe("spare")
+    _ = coop.compare((plot.reference, "22"), (spare, "24"))
+    _ = coop.send_readings(spare, [(june_2, "06:00", "21")])
+    approved = coop.approve(coop.open_case(spare), "-2")
+    expect approved.text_at("status") == "closed"
+    expect approved.json_at("approval.changed_days") == "[]"
+    expect coop.advice(spare).json_at("items")
+      == `[{"date":"2026-06-02","driest":21.00,"offset":-2.00,"corrected":19.00}]`
+
+    revoked = coop.revoke(path_of(approved))
+    expect revoked.text_at("status") == "closed"
+    expect revoked.json_at("revocation.changed_days") == "[]"
+    expect revoked.json_at("cleared") == dates([("06-01", "08-31")])
+    expect coop.advice(spare).json_at("items.0.corrected") == "21.00"
+  })
+}

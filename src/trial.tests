@@ -1,6 +1,6 @@
 // Trying a withdrawal with `without`, through the real server.
-import server/scenarios { Reply }
-import ./cooperative { join, june_to_august }
+import server/scenarios
+import ./cooperative { join, june_to_august, verdict }
 import ./plot { Plot, proposal_path, with_plot }
 
 with scenarios
@@ -9,10 +9,6 @@ with scenarios
 fn trial_paths(plot: Plot) -> List<Text> {
   ["/contradictions?{june_to_august}", "/suspects?{june_to_august}"]
     + [plot.reference, plot.north, plot.south, plot.east].map(probe => proposal_path(probe))
-}
-
-fn verdict(reply: Reply) -> Text {
-  "{reply.text_at("verdict")} {reply.json_at("offset")} {reply.json_at("uncertainty")}"
 }
 
 test "trying a withdrawal changes the proposal, but not the evidence, the case or its approval" {
