@@ -12,7 +12,7 @@ import ./case_view { CaseView, Stage }
 import ./chains { Proposal }
 import ./measures { Percent }
 import ./records { Remark, Signature }
-import ./state { database, signature, State }
+import ./state { database, signature, State, TakenBack }
 
 pub fn add_routes(edit router: http.Router<Text>) {
   router.read("GET /cases", list)
@@ -245,8 +245,7 @@ fn revoke_case(
     fail error.conflict("its approval has already been revoked", code: "already_revoked")
   }
 
-  cleared = state.dates_corrected_by(found)
-  changed_days = state.days_changed_by_revoking(found)
+  TakenBack { cleared, changed_days } = state.taken_back_by_revoking(found)
   revocation = Revocation { revokes: id, reason: given.reason, changed_days, signed }
   opened = Case {
     probe: found.probe,

@@ -30,18 +30,23 @@ pub fn State.days_changed_by(self, found: Case, offset: Percent) -> List<Changed
   advice.changed_days(@days(found.probe, found.span), offset, irrigation.threshold)
 }
 
-// The days whose advice would change if this case's approval were revoked.
-pub fn State.days_changed_by_revoking(self, found: Case) -> List<ChangedDay> {
-  claim are_revoked_days(result, @probes, @readings, @cases, found)
+// What a revocation does: the dates that lose their offset, and the days whose advice that changes.
+pub data TakenBack { cleared: List<Span>, changed_days: List<ChangedDay> }
 
-  approval = found.approval() else panic("only an approval is revoked")
-  irrigation = @probe_of(found).irrigation else return []
+pub fn State.taken_back_by_revoking(self, found: Case) -> TakenBack {
+  require found.approval() is not none, found.revoked_by is none
+  claim are_revoked_days(result.changed_days, @probes, @readings, @cases, found)
+  claim measures.are_apart(result.cleared) and every date: Date {
+    measures.any_has(result.cleared, date) == @is_corrected_by(found, date)
+  }
+
+  cleared = @dates_corrected_by(found)
+  irrigation = @probe_of(found).irrigation else return TakenBack { cleared, changed_days: [] }
 
   days = @days(found.probe, found.span)
-  replaced = @spans_approved_after(found.probe, approval.sequence)
-  applied = days.filter(day => not replaced.any(span => span.from <= day.date <= span.through))
+  applied = days.filter(day => measures.includes(cleared, day.date))
   prove are_applied_days(applied, days, @cases, found)
-  advice.changed_days(applied, 0, irrigation.threshold)
+  TakenBack { cleared, changed_days: advice.changed_days(applied, 0, irrigation.threshold) }
 }
 
 // The dates that this case's offset still corrects, whether or not they have readings.
@@ -91,39 +96,6 @@ pub fn State.dates_corrected_by(self, found: Case) -> List<Span> {
   }
 
   left
-}
-
-fn State.spans_approved_after(self, probe: Str, sequence: Str) -> List<Span> {
-  claim every span in result {
-    any id: Text {
-      is_approved_after(@cases, id, probe, sequence) and @cases.row(id)?.span == span
-    }
-  }
-
-  claim every id: Text {
-    if is_approved_after(@cases, id, probe, sequence) and @cases.row(id) is some(later) {
-      result.has(later.span)
-    }
-  }
-
-  var spans = List<Span>()
-  for row in @cases.all_by(it => it.approved).under(probe).after((probe, sequence)) {
-    invariant every span in spans {
-      any id: Text {
-        is_approved_after(@cases, id, probe, sequence) and @cases.row(id)?.span == span
-      }
-    }
-
-    invariant every id: Text {
-      if is_approved_after(@cases, id, probe, sequence) and @cases.row(id) is some(later) {
-        spans.has(later.span) or _rest.rows_left().has(id)
-      }
-    }
-
-    spans.push(row.read(later => later.span))
-  }
-
-  spans
 }
 
 fn State.driest(self, probe: Str, span: Span) -> Map<Date, Moisture> {

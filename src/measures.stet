@@ -68,6 +68,15 @@ fn shifted(date: Date, days: Int) -> Date {
   date.plus_days(days) else panic("the span has a day on that side")
 }
 
+// Whether one of these spans has the date. There may be thousands, so it's a binary search.
+pub fn includes(spans: [Span], date: Date) -> Bool {
+  claim if are_apart(spans) { result == any_has(spans, date) }
+
+  proof dates_sort_by_number()
+  next = spans.get(spans.partition_point(span => span.through < date)) else return false
+  next.from <= date
+}
+
 pub spec fn any_has(spans: [Span], date: Date) -> Bool {
   any span in spans { span.has(date) }
 }

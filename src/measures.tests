@@ -18,7 +18,9 @@ test "what's left of a span is the longest runs of days that weren't taken" (
     .map(date => { (date, taken.any(cut => cut.from <= date <= cut.through)) })
 
   runs = is_taken.chunks_by(day => day.1).filter(run => not run[0].1)
-  expect span.minus(taken) == runs.map(run => Span { from: run[0].0, through: run[run.size - 1].0 })
+  left = span.minus(taken)
+  expect left == runs.map(run => Span { from: run[0].0, through: run[run.size - 1].0 })
+  for (date, was_taken) in is_taken { expect includes(left, date) != was_taken }
 }
 
 test "a span may reach either end of the calendar" {

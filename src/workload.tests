@@ -191,7 +191,7 @@ test "a probe's advice, approvals and revocations take no more work for its othe
   tasks.isolated(limits: tasks.Limits { cpu: :total(50us), memory: 8 * bulk }, () => {
     expect stored.days("a", days(1, 31)).size == Set.of(ends).size
     expect stored.days_changed_by(own, 1).size <= 2
-    expect stored.days_changed_by_revoking(own).size <= 2
+    expect stored.taken_back_by_revoking(own).changed_days.size <= 2
     expect stored.dates_corrected_by(own).size <= later.size + 1
   })
 }
