@@ -1,5 +1,5 @@
 // The stored data, and the rules that every change to it has to keep.
-part days, evidence
+part applies, changed_days, days, evidence, offsets
 
 import json { Json }
 import time { Date, TimeOfDay }
