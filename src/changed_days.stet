@@ -86,20 +86,3 @@ spec fn are_applied_days(applied: [Day], days: [Day], cases: Cases, approved: Ca
       if applies_on(cases, approved, day.date) { applied.has(day) }
     }
 }
-
-// The days to which the revoked approval applied go to 0. Every other day, of any probe, keeps its
-// offset, so no other offset comes into use.
-spec fn zeroes_only_its_days(before: Cases, after: Cases, revoked: Case) -> Bool {
-  every probe: Text {
-    every date: Date {
-      if probe == revoked.probe and applies_on(before, revoked, date) {
-        is_current_offset(0, after, probe, date)
-      } else {
-        every offset: Percent {
-          is_current_offset(offset, after, probe, date)
-            == is_current_offset(offset, before, probe, date)
-        }
-      }
-    }
-  }
-}

@@ -1,4 +1,4 @@
-// What the stored measurements say about a span, and whether they bear out an approval.
+// What the stored measurements say about a span, and whether they support an offset.
 part of state
 
 // The measurements that say something about this span, and haven't been withdrawn.
@@ -80,13 +80,6 @@ spec fn is_evidence(measurements: Measurements, span: Span, link: Link) -> Bool 
     and stored.withdrawn is none
     and link == Link.of(link.measurement, stored.finding)
     and link.dates.overlaps(span)
-}
-
-// Checks an approval against the stored rows themselves, with no help from the index or the search.
-fn State.bears_out(self, decided: Case) -> Bool {
-  approval = decided.approval() else return true
-  approval.proposal.is_traced(decided.probe, decided.span)
-    and approval.proposal.chain.all(link => @has_standing(link))
 }
 
 fn State.has_standing(self, link: Link) -> Bool {

@@ -1,5 +1,6 @@
 // The stored data, and the rules that every change to it has to keep.
 part applies, changed_days, days, evidence, offsets
+part rules/cases, rules/measurements, rules/probes, rules/readings, rules/roles
 
 import json { Json }
 import time { Date, TimeOfDay }
@@ -78,6 +79,8 @@ pub const database = saved_state.Database<State>.new()
 
 pub fn signature(tx: Tx) -> Signature { Signature { by: tx.user_id, at: tx.now } }
 
+fn State.is_agronomist(self, user_id: Str) -> Bool { @roles.get(user_id) == :agronomist }
+
 pub fn State.probe_of(self, found: Case) -> Probe {
   @probes.get(found.probe) else panic("a case's probe is never removed")
 }
@@ -85,142 +88,28 @@ pub fn State.probe_of(self, found: Case) -> Probe {
 pub State is saved_state.Stored {
   keeps_members = true
 
+  // Each table's rules are in its file in rules/. A rule is enforced in one of three ways:
+  // - With `keeps_rule` and a `proved require`, it's proved of every route, and checked again as
+  //   each change is saved. Use this wherever it can be proved.
+  // - With `guard_rule`, it's only checked. Each of those says why it can't be proved.
+  // - With a `proved require` alone, it's only proved, since checking it would double the work of a
+  //   decision. No test can break it, so only `stet prove` notices a route that does.
+  // Call each function of rules from here directly. Through another, its proofs wouldn't reach the
+  // routes.
   fn rules(before: State, after: State, edit tx: Tx) {
     // A new table won't compile until it's listed here.
-    State { roles, probes, readings, measurements, cases } = after
+    State { roles: _, probes: _, readings: _, measurements: _, cases: _ } = after
 
-    by_admin = roles.all_changes(before.roles, (_, _, _) => tx.role >= admin_rank)
-    tx.guard_rule("only the administrator changes roles", by_admin)
+    keep_role_rules(before, after, edit tx)
+    keep_probe_rules(before, after, edit tx)
+    keep_reading_rules(before, after, edit tx)
+    keep_measurement_rules(before, after, edit tx)
+    keep_case_rules(before, after, edit tx)
+    keep_approval_rules(before, after, edit tx)
+    keep_revocation_rules(before, after, edit tx)
 
-    // A new threshold would rewrite past advice, and a new farmer would see the last one's field.
-    probes_are_fixed = probes.all_old_rows(before.probes, _ => false)
-    kept_probes_are_fixed = tx.keeps_rule("a probe is never altered", probes_are_fixed)
-    proved require kept_probes_are_fixed
-
-    readings_are_fixed = readings.all_old_rows(before.readings, _ => false)
-    kept_readings_are_fixed = tx.keeps_rule("a raw reading is never altered", readings_are_fixed)
-    proved require kept_readings_are_fixed
-
-    // Together, these two keep a comparison from posing as a calibration.
-    tx.guard_rule("no probe has the laboratory's id", not probes.has(links.laboratory))
-    of_known_probes = measurements.all_changes(before.measurements, (_, was, now) => {
-      was is not none or (now is some(added) and after.has_probes_of(added.finding))
-    })
-
-    kept_of_known_probes = tx.keeps_rule("a measurement names registered probes", of_known_probes)
-    proved require kept_of_known_probes
-
-    by_agronomist = before.roles.get(tx.user_id) == :agronomist
-    only_withdrawn = measurements.all_changes(before.measurements, (_, was, now) => {
-      was is not some(earlier)
-        or (by_agronomist and now is some(later) and is_withdrawal(earlier, later))
-    })
-
-    kept_only_withdrawn =
-      tx.keeps_rule("a measurement can only be withdrawn, by an agronomist", only_withdrawn)
-    proved require kept_only_withdrawn
-
-    cases_move_forward = cases.all_changes(before.cases, (_, was, now) => match (was, now) {
-      (_, none) => false
-      (none, some(later)) => later.is_at_start() and probes.has(later.probe)
-      (some(earlier), some(later)) => later.follows(earlier)
-    })
-
-    kept_cases_move_forward = tx.keeps_rule("a case only moves forward", cases_move_forward)
-    proved require kept_cases_move_forward
-
-    rightly_decided =
-      cases.all_old_rows(before.cases, was => by_agronomist or was.status is not :open)
-    kept_rightly_decided = tx.keeps_rule("only an agronomist decides a case", rightly_decided)
-    proved require kept_rightly_decided
-
-    rightly_signed = cases.all_changes(before.cases, (_, was, now) => {
-      was?.status is not some(:open) or (now is some(later) and later.was_decided_by(tx.user_id))
-    })
-
-    kept_rightly_signed = tx.keeps_rule("a decision names who made it", rightly_signed)
-    proved require kept_rightly_signed
-
-    rightly_closed = cases.all_changes(before.cases, (_, was, now) => {
-      now is not some(later)
-        or was?.status == later.status
-        or before.has_needed_acknowledgment(later, tx.user_id)
-    })
-
-    kept_rightly_closed =
-      tx.keeps_rule("changed advice is acknowledged by its farmer", rightly_closed)
-    proved require kept_rightly_closed
-
-    approvals_are_traced = cases.all_changes(before.cases, (_, was, now) => {
-      was?.status is not some(:open) or (now is some(later) and before.bears_out(later))
-    })
-
-    kept_approvals_are_traced =
-      tx.keeps_rule("an approval has an unbroken chain", approvals_are_traced)
-    proved require kept_approvals_are_traced
-
-    // Otherwise an earlier offset would go on applying, and the days listed wouldn't be the ones
-    // that changed. It also refuses two approvals for one probe in one change.
-    approvals_are_latest = cases.all_changes(before.cases, (_, was, now) => {
-      was?.status is not some(:open) or (now is some(later) and after.has_no_later_approval(later))
-    })
-
-    tx.guard_rule("a new approval is its probe's latest", approvals_are_latest)
-
-    rightly_revoked = cases.all_changes(before.cases, (_, was, now) => {
-      was is not none
-        or now is not some(added)
-        or added.revocation() is none
-        or (by_agronomist and added.was_decided_by(tx.user_id))
-    })
-
-    kept_rightly_revoked =
-      tx.keeps_rule("only an agronomist revokes, in their own name", rightly_revoked)
-    proved require kept_rightly_revoked
-
-    // No offset is taken back without a case to tell the farmer, and no such case leaves it in use.
-    revocations_are_paired = cases.all_changes(before.cases, (id, was, now) => match (was, now) {
-      (_, none) => true
-      (none, some(added)) => takes_effect(before.cases, cases, id, added)
-      (some(earlier), some(later)) =>
-        later.revoked_by == earlier.revoked_by or has_new_revocation(before.cases, cases, id, later)
-    })
-
-    kept_revocations_are_paired =
-      tx.keeps_rule("a revocation and its approval name each other", revocations_are_paired)
-    proved require kept_revocations_are_paired
-
-    // These are only proved, since testing them here would double the work of a decision.
+    // This follows from the rules above, and a basis relies on it.
     if not tx.skips_proof {
-      proved require every id: Text {
-        if newly_approved(before, after, id) is some(approved) {
-          relied_loops_agree(after.measurements, approved.probe, approved.span)
-        }
-      }
-
-      proved require every id: Text {
-        if newly_approved(before, after, id) is some(approved)
-            and approved.approval() is some(approval) {
-          are_changed_days(
-            approval.changed_days, after.probes, after.readings, before.cases, approved.probe,
-            approved.span, approval.proposal.offset,
-          )
-        }
-      }
-
-      proved require every id: Text {
-        if before.cases.row(id) is none
-            and after.cases.row(id) is some(added)
-            and added.revocation() is some(revocation) {
-          before.cases.row(revocation.revokes) is some(revoked)
-            and are_revoked_days(
-              revocation.changed_days, after.probes, after.readings, before.cases, revoked,
-            )
-            and zeroes_only_its_days(before.cases, after.cases, revoked)
-        }
-      }
-
-      // This follows from the rules above, and a basis relies on it.
       proved require after.keeps_records_of(before)
     }
   }
@@ -237,61 +126,5 @@ pub spec fn State.keeps_records_of(self, earlier: State) -> Bool {
       and if earlier.cases.row(id)?.approval() is some(approval) {
         @cases.row(id)?.approval() == approval
       }
-  }
-}
-
-// This doesn't call `Finding.probes`, as the route does, so that a slip there can't fool them both.
-fn State.has_probes_of(self, finding: Finding) -> Bool {
-  match finding {
-    :calibration(calibration) => @probes.has(calibration.probe)
-    :comparison(comparison) =>
-      @probes.has(comparison.first.probe) and @probes.has(comparison.second.probe)
-  }
-}
-
-fn State.has_no_later_approval(self, decided: Case) -> Bool {
-  approval = decided.approval() else return true
-  @cases
-      .all_by(it => it.approved)
-      .under(decided.probe)
-      .from((decided.probe, approval.sequence))
-      .count()
-    == 1
-}
-
-spec fn newly_approved(before: State, after: State, id: Str) -> Case? {
-  saved = try after.cases.row(id)
-  was_approved = before.cases.row(id) is some(earlier) and earlier.approval() is not none
-  if saved.approval() is none or was_approved { none } else { saved }
-}
-
-// If this new case is a revocation, whether the same change revokes the case that it names.
-fn takes_effect(before: Cases, after: Cases, id: Str, added: Case) -> Bool {
-  revocation = added.revocation() else return true
-  before.get(revocation.revokes) is some(standing)
-    and standing.revoked_by is none
-    and standing.probe == added.probe
-    and standing.span == added.span
-    and after.get(revocation.revokes)?.revoked_by == id
-}
-
-fn has_new_revocation(before: Cases, after: Cases, id: Str, revoked: Case) -> Bool {
-  revoked.revoked_by is some(new_id)
-    and not before.has(new_id)
-    and after.get(new_id) is some(added)
-    and added.revocation()?.revokes == id
-}
-
-fn is_withdrawal(earlier: Measurement, later: Measurement) -> Bool {
-  earlier == Measurement { ..later, withdrawn: none }
-}
-
-fn State.has_needed_acknowledgment(self, saved: Case, user_id: Str) -> Bool {
-  is_its_farmer = @probes.get(saved.probe)?.irrigation?.farmer == user_id
-  match saved.status {
-    :closed(approval, acknowledged) =>
-      approval.changed_days.is_empty() or (acknowledged?.by == user_id and is_its_farmer)
-    :revocation(_, some(acknowledged)) => acknowledged.by == user_id and is_its_farmer
-    else => true
   }
 }

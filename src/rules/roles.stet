@@ -1,0 +1,7 @@
+// The rules on the table of roles.
+part of state
+
+fn keep_role_rules(before: State, after: State, edit tx: Tx) {
+  by_admin = after.roles.all_changes(before.roles, (_, _, _) => tx.role >= admin_rank)
+  tx.guard_rule("only the administrator changes roles", by_admin)
+}
