@@ -12,11 +12,14 @@ import server/saved_state
 import ./accounts
 import ./api
 import ./cases
+import ./decisions
 import ./measurements
 import ./privacy
 import ./probes
 import ./proposals
 import ./readings
+import ./resting
+import ./revocation
 import ./state { admin_rank, database }
 
 fn add_routes(edit router: http.Router<Text>) {
@@ -26,6 +29,9 @@ fn add_routes(edit router: http.Router<Text>) {
   measurements.add_routes(edit router)
   proposals.add_routes(edit router)
   cases.add_routes(edit router)
+  resting.add_routes(edit router)
+  decisions.add_routes(edit router)
+  revocation.add_routes(edit router)
   router.health("/healthz", () => true)
 }
 

@@ -1,5 +1,5 @@
 // Taking back an approval, through the real server.
-import server/scenarios { Reply, kill, start }
+import server/scenarios { kill, start }
 import ./cooperative { Cooperative, acknowledgment, appoint, body, dates, june_to_august }
 import ./plot { Plot, with_plot, with_summer }
 
@@ -23,10 +23,10 @@ fn changes(days: [Str], was: Str = "irrigate", now: Str = "hold") -> Text {
   "[{days.map(date => body("'date':'{date}','was':'{was}','now':'{now}'")).join(",")}]"
 }
 
-fn path_of(created: Reply) -> Text { "/cases/" + created.text_at("id") }
+fn path_of(created: scenarios.Reply) -> Text { "/cases/" + created.text_at("id") }
 
 // The new case as any other reply shows it, given one that cleared the whole summer.
-fn without_cleared(revoked: Reply) -> Text {
+fn without_cleared(revoked: scenarios.Reply) -> Text {
   revoked.body.replace(",\"cleared\":{dates([("06-01", "08-31")])}", "")
 }
 
