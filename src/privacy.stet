@@ -1,4 +1,13 @@
-// Proves that what a farmer reads doesn't depend on anyone else's data. Nothing calls this code.
+// Proves what a farmer can't learn from a reply, by asking the same thing of two states. Nothing
+// calls this code.
+//
+// Someone else's probe or case looks as if it didn't exist. A farmer's own probe or case comes from
+// their own rows, except for a case's basis. That also shows its chain's probes that are no
+// farmer's, and the dates and uncertainties of a neighbor's measurements on that chain.
+//
+// For a farmer's own readings and advice, nothing is proved here. Those walk a range of a table,
+// and a proof doesn't know which rows land on a page, or that two walks agree. access.tests checks
+// them.
 import error
 import server/http
 import ./access
@@ -56,28 +65,29 @@ spec fn asks_for_hidden(state: State, user_id: Str, get: Get, id: Str) -> Bool {
   state.cases.row(id) is not some(found) or access.is_hidden(state, user_id, found.probe)
 }
 
-// A farmer's view of a probe or a case comes from that case and its probe, and from no other row
-// but what they may see of its approved chain.
-pub fn own_rows_decide_the_reply(
+// A farmer's view of a probe comes from that probe's row alone.
+pub fn probe_shows_only_its_row(one: State, other: State, farmer: Str, id: Str) -> ProofOnly<Bool>
+    fails nothing {
+  claim result
+
+  (first, second) = (outcome_of(one, farmer, :probe, id), outcome_of(other, farmer, :probe, id))
+  proof_only(if agree_on_probe(one, other, farmer, id) { identical(first, second) })
+}
+
+// A farmer's view of a case comes from that case, its probe, and what they may see of its chain.
+pub fn case_shows_only_its_rows_and_visible_chain(
   one: State,
   other: State,
   farmer: Str,
-  get: Get,
   id: Str,
 ) -> ProofOnly<Bool> fails nothing {
   claim result
 
-  if get is not :probe | :case { return proof_only(true) }
-  probe: Text = if get is :case { one.cases.get(id)?.probe else id } else { id }
-  are_alike = one.roles.get(farmer) == :farmer
-    and other.roles.get(farmer) == :farmer
-    and one.probes.get(probe) == other.probes.get(probe)
-    and (get is :probe or one.cases.get(id) == other.cases.get(id))
-  if not are_alike { return proof_only(true) }
-
-  (first, second) = (outcome_of(one, farmer, get, id), outcome_of(other, farmer, get, id))
+  (first, second) = (outcome_of(one, farmer, :case, id), outcome_of(other, farmer, :case, id))
   proof_only(
-    (get is :case and not chain_looks_alike(one, other, farmer, id)) or identical(first, second)
+    if agree_on_case(one, other, farmer, id) and chain_looks_alike(one, other, farmer, id) {
+      identical(first, second)
+    }
   )
 }
 
@@ -90,21 +100,27 @@ pub fn only_the_basis_reads_other_rows(
 ) -> ProofOnly<Bool> fails nothing {
   claim result
 
-  probe: Text = one.cases.get(id)?.probe else id
-  are_alike = one.roles.get(farmer) == :farmer
-    and other.roles.get(farmer) == :farmer
-    and one.probes.get(probe) == other.probes.get(probe)
-    and one.cases.get(id) == other.cases.get(id)
-  if not are_alike { return proof_only(true) }
-
   first = outcome_without_basis(one, farmer, id)
   second = outcome_without_basis(other, farmer, id)
-  proof_only(identical(first, second))
+  proof_only(if agree_on_case(one, other, farmer, id) { identical(first, second) })
 }
 
 fn outcome_without_basis(state: State, farmer: Str, id: Str) -> Outcome {
   view = cases.case_for(state, farmer, id) catch refusal { return :refused(refusal) }
   :replied(http.json_of(200, CaseView { ..view, basis: none }))
+}
+
+// Whether the user is a farmer in both states, and this probe is the same, or missing from both.
+spec fn agree_on_probe(one: State, other: State, farmer: Str, id: Str) -> Bool {
+  one.roles.row(farmer) == :farmer
+    and other.roles.row(farmer) == :farmer
+    and one.probes.row(id) == other.probes.row(id)
+}
+
+// The same for a case, and its probe.
+spec fn agree_on_case(one: State, other: State, farmer: Str, id: Str) -> Bool {
+  one.cases.row(id) == other.cases.row(id)
+    and agree_on_probe(one, other, farmer, one.cases.row(id)?.probe else id)
 }
 
 // The two may differ in the names, owners, readings, certificates and offsets of the neighbors'
