@@ -21,6 +21,7 @@ import ./readings
 import ./resting
 import ./revocation
 import ./state { admin_rank, database }
+import ./suspects
 
 fn add_routes(edit router: http.Router<Text>) {
   accounts.add_routes(edit router)
@@ -28,6 +29,7 @@ fn add_routes(edit router: http.Router<Text>) {
   readings.add_routes(edit router)
   measurements.add_routes(edit router)
   proposals.add_routes(edit router)
+  suspects.add_routes(edit router)
   cases.add_routes(edit router)
   resting.add_routes(edit router)
   decisions.add_routes(edit router)

@@ -1,12 +1,12 @@
 // Which links an approval relies on: those of every chain from the laboratory to its probe.
 //
-// They're found by way of meshes, which aren't proved. But a link that's left out has to hang off
+// They're found by way of groups, which aren't proved. But a link that's left out has to hang off
 // the others at a single point, or not meet them at all. That's quick to check, and a chain or a
 // loop that strayed onto such a link could only come back by passing that point twice.
 import graph
 import ./links { Link, Numbering, laboratory }
 import ./loops
-import ./meshes
+import ./groups
 
 // Whether this is a loop that shares a link with any chain from the laboratory to the probe.
 pub spec fn is_relied_loop(path: [Link], evidence: [Link], probe: Str) -> Bool {
@@ -73,9 +73,9 @@ fn find_anchors(evidence: [Link], chain: [Link]) -> Anchors {
   Numbering { points, ends } = Numbering.of(evidence)
   in_chain = Set.of(chain.map(link => link.measurement))
   var on_chains = Set<Int>()
-  for mesh in meshes.split(evidence) {
-    if not mesh.any(link => in_chain.has(link.measurement)) { continue }
-    for link in mesh { on_chains.extend([points[link.from], points[link.to]]) }
+  for group in groups.split(evidence) {
+    if not group.any(link => in_chain.has(link.measurement)) { continue }
+    for link in group { on_chains.extend([points[link.from], points[link.to]]) }
   }
 
   network = graph.Network.undirected(points.size, ends) else panic("every end has a number")

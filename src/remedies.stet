@@ -1,4 +1,5 @@
-// Finds the fewest measurements whose withdrawal would leave no loop that disagrees.
+// Finds a group's suspects, which are the measurements in its remedies. A remedy is a smallest set
+// of them whose withdrawal would leave no loop that disagrees.
 //
 // A remedy has to break every such loop. So the search takes one, tries withdrawing each of its
 // measurements, and goes on with a loop that's still unbroken. Looking for a loop is the slow part,
@@ -15,23 +16,24 @@ pub data Suspect { measurement: Text, certain: Bool }
 pub data Diagnosis { fewest: Int?, suspects: List<Suspect> }
 
 // The suspects are sorted by id, which is the order in which they were recorded.
-pub fn diagnose(mesh: [Link]) -> Diagnosis {
+pub fn diagnose(group: [Link]) -> Diagnosis {
+  // These say 3, as README.md does, and not `max_size`, so that a slip in that fails their proof.
   claim match result.fewest {
-    some(size) => size <= 3 and any ids: List<Text> { is_remedy(ids, mesh) and ids.size == size }
+    some(size) => size <= 3 and any ids: List<Text> { is_remedy(ids, group) and ids.size == size }
     none => result.suspects.size == 0 and every ids: List<Text> {
-      if clears(ids, mesh) { ids.size > 3 }
+      if clears(ids, group) { ids.size > 3 }
     }
   }
 
   claim every suspect in result.suspects {
-    any ids: List<Text> { is_remedy(ids, mesh) and ids.has(suspect.measurement) }
+    any ids: List<Text> { is_remedy(ids, group) and ids.has(suspect.measurement) }
       and suspect.certain == every ids: List<Text> {
-        if is_remedy(ids, mesh) { ids.has(suspect.measurement) }
+        if is_remedy(ids, group) { ids.has(suspect.measurement) }
       }
   }
 
   claim every ids: List<Text> {
-    if is_remedy(ids, mesh) and ids.size <= 3 {
+    if is_remedy(ids, group) and ids.size <= 3 {
       every id in ids {
         any suspect in result.suspects { suspect.measurement == id }
       }
@@ -44,7 +46,7 @@ pub fn diagnose(mesh: [Link]) -> Diagnosis {
     }
   }
 
-  found = every_remedy(mesh)
+  found = every_remedy(group)
   named = Set.of(found.flat_map(remedy => remedy))
   prove every id: Text {
     named.has(id) == any remedy in found { remedy.has(id) }
@@ -63,14 +65,14 @@ pub fn diagnose(mesh: [Link]) -> Diagnosis {
 type Remedy = List<Text>
 
 // It's empty if they're too large. The same one may be listed in several orders.
-fn every_remedy(mesh: [Link]) -> List<Remedy> {
-  claim every ids in result { is_remedy(ids, mesh) and ids.size <= max_size }
+fn every_remedy(group: [Link]) -> List<Remedy> {
+  claim every ids in result { is_remedy(ids, group) and ids.size <= max_size }
   claim every ids: List<Text> {
-    if clears(ids, mesh) and ids.size <= max_size { result.size > 0 }
+    if clears(ids, group) and ids.size <= max_size { result.size > 0 }
   }
 
   claim every ids: List<Text> {
-    if is_remedy(ids, mesh) and ids.size <= max_size {
+    if is_remedy(ids, group) and ids.size <= max_size {
       any listed in result { is_within(listed, ids) and is_within(ids, listed) }
     }
   }
@@ -78,22 +80,22 @@ fn every_remedy(mesh: [Link]) -> List<Remedy> {
   var search = Search {}
   for size in 0..max_size + 1 {
     invariant every ids: List<Text> {
-      if clears(ids, mesh) { ids.size >= size }
+      if clears(ids, group) { ids.size >= size }
     }
 
-    found = search.complete(mesh, [], size)
+    found = search.complete(group, [], size)
     prove every ids: List<Text> {
-      if clears(ids, mesh) and ids.size <= size { has_part_of(found, ids) }
+      if clears(ids, group) and ids.size <= size { has_part_of(found, ids) }
     } by {
-      prove can_reach(ids, mesh, [], size)
+      prove can_reach(ids, group, [], size)
     }
 
     prove every ids: List<Text> {
       every listed in found {
-        if is_remedy(ids, mesh) and is_within(listed, ids) { is_within(ids, listed) }
+        if is_remedy(ids, group) and is_within(listed, ids) { is_within(ids, listed) }
       }
     } by {
-      remedy_has_none_to_spare(ids, listed, mesh)
+      remedy_has_none_to_spare(ids, listed, group)
     }
 
     if not found.is_empty() { return found }
@@ -105,25 +107,25 @@ fn every_remedy(mesh: [Link]) -> List<Remedy> {
 // The measurements of each disagreeing loop that has been found.
 type Search { bad_loops: List<Set<Text>> = [] }
 
-// The ways to clear the mesh by withdrawing these, and up to `more` others.
-fn Search.complete(edit self, mesh: [Link], withdrawn: [Text], more: Int) -> List<Remedy> {
-  proved require @is_for(mesh), more >= 0
-  claim @is_for(mesh)
-  claim every ids in result { clears(ids, mesh) and ids.size <= withdrawn.size + more }
+// The ways to clear the group by withdrawing these, and up to `more` others.
+fn Search.complete(edit self, group: [Link], withdrawn: [Text], more: Int) -> List<Remedy> {
+  proved require @is_for(group), more >= 0
+  claim @is_for(group)
+  claim every ids in result { clears(ids, group) and ids.size <= withdrawn.size + more }
   claim every goal: List<Text> {
-    if can_reach(goal, mesh, withdrawn, more) { has_part_of(result, goal) }
+    if can_reach(goal, group, withdrawn, more) { has_part_of(result, goal) }
   }
 
-  at = @unbroken_loop(mesh, withdrawn) else return [copy withdrawn]
+  at = @unbroken_loop(group, withdrawn) else return [copy withdrawn]
   var found = List<Remedy>()
   if more == 0 { return found }
 
   choices = @bad_loops[at].keys()
   for tried, id in choices {
-    invariant @is_for(mesh)
-    invariant every ids in found { clears(ids, mesh) and ids.size <= withdrawn.size + more }
+    invariant @is_for(group)
+    invariant every ids in found { clears(ids, group) and ids.size <= withdrawn.size + more }
     invariant every goal: List<Text> {
-      if can_reach(goal, mesh, withdrawn, more)
+      if can_reach(goal, group, withdrawn, more)
           and any choice in choices[..tried] { goal.has(choice) } {
         has_part_of(found, goal)
       }
@@ -131,42 +133,42 @@ fn Search.complete(edit self, mesh: [Link], withdrawn: [Text], more: Int) -> Lis
 
     next = withdrawn + [id]
     prove every goal: List<Text> {
-      if can_reach(goal, mesh, withdrawn, more) and goal.has(id) {
-        can_reach(goal, mesh, next, more - 1)
+      if can_reach(goal, group, withdrawn, more) and goal.has(id) {
+        can_reach(goal, group, next, more - 1)
       }
     } by {
       one_fewer_is_missing(goal, withdrawn, id)
     }
 
     // allow(may-not-terminate): `more` counts down from `max_size`.
-    found.append(@complete(mesh, next, more - 1))
+    found.append(@complete(group, next, more - 1))
   }
 
   found
 }
 
 // Returns its place in `bad_loops`.
-fn Search.unbroken_loop(edit self, mesh: [Link], withdrawn: [Text]) -> Size? {
-  proved require @is_for(mesh)
-  claim @is_for(mesh)
+fn Search.unbroken_loop(edit self, group: [Link], withdrawn: [Text]) -> Size? {
+  proved require @is_for(group)
+  claim @is_for(group)
   claim match result {
     some(at) => at < @bad_loops.size and every id in withdrawn { not @bad_loops[at].has(id) }
-    none => clears(withdrawn, mesh)
+    none => clears(withdrawn, group)
   }
 
   known = @bad_loops.find_where(ids => not withdrawn.any(id => ids.has(id)))
   if known is not none { return known }
 
-  found = try loops.find_contradiction(mesh.filter(link => not withdrawn.has(link.measurement)))
+  found = try loops.find_contradiction(group.filter(link => not withdrawn.has(link.measurement)))
   @bad_loops.push(Set.of(found.links.map(link => link.measurement)))
   @bad_loops.size - 1
 }
 
-// Whether anything that clears the mesh has to break each loop that has been found.
-spec fn Search.is_for(self, mesh: [Link]) -> Bool {
+// Whether anything that clears the group has to break each loop that has been found.
+spec fn Search.is_for(self, group: [Link]) -> Bool {
   every bad_loop in @bad_loops {
     every ids: List<Text> {
-      if clears(ids, mesh) {
+      if clears(ids, group) {
         any id in ids { bad_loop.has(id) }
       }
     }
@@ -174,17 +176,17 @@ spec fn Search.is_for(self, mesh: [Link]) -> Bool {
 }
 
 // Whether withdrawing these would leave no loop that disagrees.
-spec fn clears(ids: [Text], mesh: [Link]) -> Bool {
+spec fn clears(ids: [Text], group: [Link]) -> Bool {
   every path: List<Link> {
-    if loops.is_loop_of(path, mesh) and not loops.agrees(path) {
+    if loops.is_loop_of(path, group) and not loops.agrees(path) {
       any link in path { ids.has(link.measurement) }
     }
   }
 }
 
-spec fn is_remedy(ids: [Text], mesh: [Link]) -> Bool {
-  clears(ids, mesh) and every other: List<Text> {
-    if clears(other, mesh) { ids.size <= other.size }
+spec fn is_remedy(ids: [Text], group: [Link]) -> Bool {
+  clears(ids, group) and every other: List<Text> {
+    if clears(other, group) { ids.size <= other.size }
   }
 }
 
@@ -192,9 +194,9 @@ spec fn is_within(ids: [Text], others: [Text]) -> Bool {
   every id in ids { others.has(id) }
 }
 
-// Whether `goal` clears the mesh, and is `withdrawn` with up to `more` others.
-spec fn can_reach(goal: [Text], mesh: [Link], withdrawn: [Text], more: Int) -> Bool {
-  clears(goal, mesh) and is_within(withdrawn, goal) and missing(goal, withdrawn) <= more
+// Whether `goal` clears the group, and is `withdrawn` with up to `more` others.
+spec fn can_reach(goal: [Text], group: [Link], withdrawn: [Text], more: Int) -> Bool {
+  clears(goal, group) and is_within(withdrawn, goal) and missing(goal, withdrawn) <= more
 }
 
 spec fn missing(goal: [Text], withdrawn: [Text]) -> Int { goal.count(id => not withdrawn.has(id)) }
@@ -204,10 +206,15 @@ spec fn has_part_of(found: [Remedy], goal: [Text]) -> Bool {
 }
 
 // Withdrawing a suspect is never wasted: the rest of its remedy is a remedy for what's left.
-pub proof fn withdrawal_leaves_one_fewer(remedy: List<Text>, at: Size, mesh: [Link], left: [Link]) {
-  require is_remedy(remedy, mesh), at < remedy.size
+pub proof fn withdrawal_leaves_one_fewer(
+  remedy: List<Text>,
+  at: Size,
+  group: [Link],
+  left: [Link],
+) {
+  require is_remedy(remedy, group), at < remedy.size
   require every link: Link {
-    left.has(link) == (mesh.has(link) and link.measurement != remedy[at])
+    left.has(link) == (group.has(link) and link.measurement != remedy[at])
   }
 
   claim is_remedy(remedy[..at] + remedy[at + 1..], left)
@@ -217,7 +224,7 @@ pub proof fn withdrawal_leaves_one_fewer(remedy: List<Text>, at: Size, mesh: [Li
   prove every other: List<Text> {
     if clears(other, left) { rest.size <= other.size }
   } by {
-    prove clears(other + [suspect], mesh)
+    prove clears(other + [suspect], group)
   }
 }
 
@@ -229,8 +236,8 @@ proof fn one_fewer_is_missing(goal: [Text], withdrawn: [Text], id: Text) {
   if goal.size > 0 { one_fewer_is_missing(goal[..goal.size - 1], withdrawn, id) }
 }
 
-proof fn remedy_has_none_to_spare(remedy: List<Text>, part: [Text], mesh: [Link]) {
-  require is_remedy(remedy, mesh), clears(part, mesh), is_within(part, remedy)
+proof fn remedy_has_none_to_spare(remedy: List<Text>, part: [Text], group: [Link]) {
+  require is_remedy(remedy, group), clears(part, group), is_within(part, remedy)
   claim is_within(remedy, part)
 
   if remedy.find_where(id => not part.has(id)) is some(at) {

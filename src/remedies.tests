@@ -1,4 +1,4 @@
-import ./meshes
+import ./groups
 import ./samples { Sketches, drawn, every_contradiction, measured }
 
 // Tries every set of the links against every loop.
@@ -25,18 +25,18 @@ fn plain_diagnosis(evidence: [Link]) -> Diagnosis {
 }
 
 test "the suspects are the ones from trying every set of measurements" (sketches: Sketches) {
-  for mesh in meshes.split(drawn(sketches)) { expect diagnose(mesh) == plain_diagnosis(mesh) }
+  for group in groups.split(drawn(sketches)) { expect diagnose(group) == plain_diagnosis(group) }
 }
 
 test "withdrawing a suspect leaves one fewer to withdraw, and no other measurement does" (
   sketches: Sketches,
 ) {
-  for mesh in meshes.split(drawn(sketches)) {
-    Diagnosis { fewest, suspects } = diagnose(mesh)
+  for group in groups.split(drawn(sketches)) {
+    Diagnosis { fewest, suspects } = diagnose(group)
     before = fewest else continue
-    for link in mesh {
-      // What's left may be several meshes.
-      pieces = meshes.split(mesh.filter(other => other != link))
+    for link in group {
+      // What's left may be several groups.
+      pieces = groups.split(group.filter(other => other != link))
       after = pieces.sum(piece => diagnose(piece).fewest else panic("it takes no more than before"))
       is_suspect = suspects.any(suspect => suspect.measurement == link.measurement)
       expect after == if is_suspect { before - 1 } else { before }

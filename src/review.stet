@@ -5,7 +5,7 @@ import ./chains { Proposal }
 import ./links { Link }
 import ./loops { Contradiction }
 import ./measures { Span }
-import ./meshes
+import ./groups
 import ./reliance
 
 pub type Review = supported(Proposal) | contradicted(Blocked) | no_chain
@@ -37,7 +37,7 @@ pub fn assess(evidence: [Link], probe: Str, span: Span) -> Review {
   }
 }
 
-// One loop from each mesh that has a contradiction. Once that's resolved, the next one shows.
+// One loop from each group that has a contradiction. Once that's resolved, the next one shows.
 pub fn contradictions(evidence: [Link]) -> List<Contradiction> {
-  meshes.split(evidence).filter_map(mesh => loops.find_contradiction(mesh))
+  groups.split(evidence).filter_map(group => loops.find_contradiction(group))
 }

@@ -8,7 +8,7 @@ import ./case { Approval, Case }
 import ./chains { Proposal }
 import ./links { Link, laboratory }
 import ./measures { Percent, Span }
-import ./meshes
+import ./groups
 import ./records {
   Calibration, Comparison, Finding, Irrigation, Measurement, Probe, Side, Signature,
 }
@@ -154,7 +154,7 @@ test "an ordinary season's suspects take a small part of the time that they're a
 
   rng.shuffle(edit evidence)
   with_cpu_limit(100ms, () => {
-    for mesh in meshes.split(evidence) { expect remedies.diagnose(mesh).fewest is not none }
+    for group in groups.split(evidence) { expect remedies.diagnose(group).fewest is not none }
   })
 }
 

@@ -1,7 +1,7 @@
-// Splits the evidence into meshes, which graph theory calls biconnected components. Two links are
-// in the same mesh if some loop passes through both.
+// Splits the evidence into groups, which graph theory calls biconnected components. Two links are
+// in the same group if some loop passes through both.
 //
-// So every loop lies within one mesh. And every chain to a probe passes through the same meshes,
+// So every loop lies within one group. And every chain to a probe passes through the same groups,
 // each of whose links is on one of those chains.
 import graph
 import ./links { Link, Numbering }
@@ -14,7 +14,7 @@ pub fn split(evidence: [Link]) -> List<List<Link>> {
   forest = network.shortest_paths(roots, List.filled(ends.size, u32(1)))
 
   // A link that's outside the forest closes a loop with it, which is found by climbing from both
-  // of its ends until they meet. The meshes on the way then merge. Each is crossed in one jump, to
+  // of its ends until they meet. The groups on the way then merge. Each is crossed in one jump, to
   // its point that's nearest the root, so that a long loop isn't climbed again for every link.
   var joined = graph.UnionFind.new(), tops = Map<Size, Int>()
   for edge, (from, to) in ends {
@@ -22,12 +22,12 @@ pub fn split(evidence: [Link]) -> List<List<Link>> {
     while lower != upper {
       if depth(forest, lower) < depth(forest, upper) { swap(edit lower, edit upper) }
       (parent, branch) = forest.last_step(lower) else panic("the ends meet at or below their root")
-      mesh = joined.find(branch)
-      crossed.push(mesh)
-      lower = tops.get(mesh) else parent
+      group = joined.find(branch)
+      crossed.push(group)
+      lower = tops.get(group) else parent
     }
 
-    for mesh in crossed { _ = joined.union(edge, mesh) }
+    for group in crossed { _ = joined.union(edge, group) }
     tops[joined.find(edge)] = lower
   }
 
