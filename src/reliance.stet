@@ -72,14 +72,18 @@ fn Anchors.account_for(self, evidence: [Link], probe: Str) -> Bool {
 fn find_anchors(evidence: [Link], chain: [Link]) -> Anchors {
   Numbering { points, ends } = Numbering.of(evidence)
   in_chain = Set.of(chain.map(link => link.measurement))
-  var on_chains = Set<Int>()
+  var on_chains = List.filled(points.size, false)
   for group in groups.split(evidence) {
     if not group.any(link => in_chain.has(link.measurement)) { continue }
-    for link in group { on_chains.extend([points[link.from], points[link.to]]) }
+    for link in group {
+      on_chains[points[link.from]] = true
+      on_chains[points[link.to]] = true
+    }
   }
 
   network = graph.Network.undirected(points.size, ends) else panic("every end has a number")
-  nearest = network.shortest_paths(on_chains.keys(), List.filled(ends.size, u32(1))).starts()
+  starts = List.filled_by(points.size, point => point).filter(point => on_chains[point])
+  nearest = network.shortest_paths(starts, List.filled(ends.size, u32(1))).starts()
   names = points.keys()
   var by_point = Map<Text, Text>()
   for point, start in nearest {
