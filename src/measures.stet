@@ -72,7 +72,6 @@ fn shifted(date: Date, days: Int) -> Date {
 pub fn includes(spans: [Span], date: Date) -> Bool {
   claim if are_apart(spans) { result == any_has(spans, date) }
 
-  proof dates_sort_by_number()
   next = spans.get(spans.partition_point(span => span.through < date)) else return false
   next.from <= date
 }
