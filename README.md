@@ -1,139 +1,205 @@
 # Soil Probe Correction Review
 
-An HTTP service that traces side-by-side comparisons of soil probes back to a laboratory
-calibration, proposes an offset for each probe, and finds comparisons that contradict each other.
-An agronomist approves an offset for a span of dates. If that changes past irrigation advice, the
-case stays open until the farmer acknowledges the days. [NOTES.md](NOTES.md) has the rules, and the
-choices that were made where the spec is silent.
+A farming cooperative can afford to have only a few of its soil probes calibrated in a laboratory,
+so its technicians compare the others in pairs. This HTTP service works out from those comparisons
+how far off each probe is, and finds the ones that contradict each other. An agronomist approves
+each correction. If it changes past irrigation advice, the farmer has to acknowledge those days.
 
-## Running it
+## Terms
+
+- A **reading** is a probe's raw moisture, from 0 to 100 percent, with up to two decimal places.
+- An **offset** is added to a reading to correct it, and its **uncertainty** is the most that it may
+  be wrong by. It applies to a **span** of the farm's own dates, which includes both ends.
+- A day's **advice** is `irrigate` if its driest reading, once corrected, is below the probe's
+  threshold, and otherwise `hold`.
+- A **measurement** is a calibration or a comparison, and has an uncertainty above 0. A
+  **calibration** is a laboratory's certificate of a probe's offset, which makes that probe a
+  **reference**. A **comparison** is two probes' readings of the same soil.
+- A **chain** leads from a calibration to a probe, one comparison at a time. Its differences add up
+  to a **proposal** for that probe's offset, and its uncertainties add up too.
+- A **loop** is a run of measurements that comes back to where it began, such as A with B, B with C
+  and C with A. Its differences should add up to 0. If they miss by more than its uncertainties, it
+  **disagrees**, and blocks the approvals that rely on it.
+- A **case** asks for one probe to be corrected for one span. It's `open`, `rejected`,
+  `awaiting_farmer` or `closed`. Where approved spans overlap, the later approval replaces the
+  earlier one on those dates.
+- **Staff** are the technicians, who record, and the agronomists, who decide.
+
+## From a calibration to a closed case
+
+Start the server. It listens on `HOST` and `PORT` (127.0.0.1:8080), and keeps its data in the folder
+`DATA` (data/).
 
 ```sh
 stet build
 ADMIN_NAME=admin ADMIN_PASSWORD='a long password' tmp/main
 ```
 
-It listens on `HOST` and `PORT` (127.0.0.1:8080), and keeps its data in the folder `DATA` (data/).
-In another shell, this takes one case from start to finish:
+Run the rest in another shell. The replies below leave out ids, signatures and other fields that
+don't matter here. First, three people join, and the administrator gives each a role.
 
 ```sh
 url=http://127.0.0.1:8080
 field() { grep -o "\"$1\":\"[^\"]*" | head -1 | cut -d'"' -f4; }
-send() { curl -s -X "$2" "$url$3" -H "Authorization: Bearer $1" ${4:+--json "$4"}; echo; }
+send() { curl -s -X "$2" "$url$3" -H "Authorization: Bearer $1" ${4:+--json} ${4:+"$4"}; echo; }
 enter() { curl -s "$url/$1" --json '{"name":"'$2'","password":"a long password"}'; }
 
-# People join, and the administrator gives each a role.
 admin=$(enter login admin | field token)
 for role in technician agronomist farmer; do
-  member=$(enter join $role | field id)
-  send $admin PUT /people/$member/role '{"role":"'$role'"}'
+  send $admin PUT /people/$(enter join $role | field id)/role '{"role":"'$role'"}'
 done
 technician=$(enter login technician | field token)
 agronomist=$(enter login agronomist | field token)
 farmer=$(enter login farmer | field token)
-
-# The farmer's probe reads 2 points above a calibrated reference.
-reference=$(send $technician POST /probes '{"name":"reference"}' | field id)
-north=$(send $technician POST /probes \
-  '{"name":"north","irrigation":{"farmer":"'$member'","threshold":20}}' | field id)
-send $technician POST /calibrations '{"probe":"'$reference'","certificate":"L-204",
-  "valid":{"from":"2026-01-01","through":"2026-12-31"},"offset":0,"uncertainty":0.2}'
-send $technician POST /comparisons '{"date":"2026-06-10","uncertainty":0.5,
-  "first":{"probe":"'$reference'","reading":22},"second":{"probe":"'$north'","reading":24}}'
-send $technician POST /probes/$north/readings \
-  '{"readings":[{"date":"2026-06-02","time":"06:00","value":21}]}'
-
-# The proposal is -2.00, give or take 0.70, which turns June 2 from "hold" to "irrigate".
-id=$(send $technician POST /cases \
-  '{"probe":"'$north'","span":{"from":"2026-06-01","through":"2026-08-31"}}' | field id)
-send $agronomist GET /cases/$id
-send $agronomist POST /cases/$id/approve '{"offset":-2,"uncertainty":0.7}'
-
-# The farmer reads the `basis`, which is certificate L-204 and then June 10, and acknowledges.
-send $farmer GET /cases/$id
-send $farmer POST /cases/$id/acknowledge '{"days":["2026-06-02"]}'
-send $farmer GET "/probes/$north/advice?from=2026-06-01&through=2026-06-30"
+farmer_id=$(enter login farmer | field id)
 ```
 
-### From a blocked case to an approval
+The technician registers a reference and the farmer's probe, north, whose field needs water below
+20%. Side by side, north reads 2 too high. On June 2 it read 21, so that day's advice was `hold`.
 
-This goes on in the same shell.
+```sh
+reference=$(send $technician POST /probes '{"name":"reference"}' | field id)
+north=$(send $technician POST /probes \
+  '{"name":"north","irrigation":{"farmer":"'$farmer_id'","threshold":20}}' | field id)
+send $technician POST /calibrations '{"probe":"'$reference'","certificate":"L-204",
+  "valid":{"from":"2026-01-01","through":"2026-12-31"},"offset":0,"uncertainty":0.2}'
+compare() { send $technician POST /comparisons '{"date":"2026-06-10","uncertainty":0.5,
+  "first":{"probe":"'$1'","reading":'$2'},"second":{"probe":"'$3'","reading":'$4'}}'; }
+compare $reference 22 $north 24
+send $technician POST /probes/$north/readings \
+  '{"readings":[{"date":"2026-06-02","time":"06:00","value":21}]}'
+```
+
+The technician opens a case for the summer, and the agronomist reads its proposal.
+
+```sh
+open_case() { send $technician POST /cases \
+  '{"probe":"'$1'","span":{"from":"2026-06-01","through":"2026-08-31"}}' | field id; }
+id=$(open_case $north)
+send $agronomist GET /cases/$id
+```
+```json
+{"status":"open","review":{"verdict":"supported","offset":-2.00,"uncertainty":0.70}}
+```
+
+The agronomist approves that offset, and it applies at once. It changes June 2's advice, so the case
+waits for the farmer.
+
+```sh
+send $agronomist POST /cases/$id/approve '{"offset":-2,"uncertainty":0.7}'
+```
+```json
+{"status":"awaiting_farmer","approval":{"offset":-2.00,"uncertainty":0.70,
+  "changed_days":[{"date":"2026-06-02","was":"hold","now":"irrigate"}]}}
+```
+
+The farmer reads the case's **basis**, which is the approved chain by name, from the laboratory on.
+
+```sh
+send $farmer GET /cases/$id
+```
+```json
+{"basis":[
+  {"kind":"calibration","name":"reference","certificate":"L-204",
+    "valid":{"from":"2026-01-01","through":"2026-12-31"},"offset":0.00,"uncertainty":0.20},
+  {"kind":"comparison","date":"2026-06-10","uncertainty":0.50,
+    "from":{"name":"reference","reading":22.00},"to":{"name":"north","reading":24.00}}]}
+```
+
+The farmer acknowledges the day, which closes the case, and then reads the advice.
 
 ```sh
 summer='from=2026-06-01&through=2026-08-31'
-compare() { send $technician POST /comparisons '{"date":"2026-06-10","uncertainty":0.5,
-  "first":{"probe":"'$1'","reading":'$2'},"second":{"probe":"'$3'","reading":'$4'}}'; }
+send $farmer POST /cases/$id/acknowledge '{"days":["2026-06-02"]}'
+send $farmer GET "/probes/$north/advice?$summer"
+```
+```json
+{"status":"closed"}
+{"items":[{"date":"2026-06-02","driest":21.00,"offset":-2.00,"corrected":19.00,"advice":"irrigate"}]}
+```
 
-# South reads 23, but that's once typed as 32. So approving its case gets `contradicted`.
+## When a loop blocks a case
+
+South reads 23, but that's once typed as 32. The loop through the reference, north and south now
+disagrees, so south's case can't be approved.
+
+```sh
 south=$(send $technician POST /probes '{"name":"south"}' | field id)
 compare $reference 22 $south 23
 compare $north 24 $south 32
-id=$(send $technician POST /cases \
-  '{"probe":"'$south'","span":{"from":"2026-06-01","through":"2026-08-31"}}' | field id)
+id=$(open_case $south)
 send $agronomist POST /cases/$id/approve '{"offset":-1}'
-
-# Withdrawing any of the three comparisons would clear the loop, so none is `certain`.
 send $agronomist GET "/suspects?$summer"
+```
+```json
+{"error":"contradicted","message":"it relies on a loop that disagrees"}
+{"items":[{"contradiction":{"disagreement":9.00,"uncertainty":1.50},"fewest":1,
+  "suspects":[{"certain":false},{"certain":false},{"certain":false}]}]}
+```
 
-# Two fresh comparisons leave one suspect, which is.
+Each item is a **group** of loops that share measurements. A **remedy** is a smallest set of a
+group's measurements whose withdrawal would leave no loop that disagrees, and `fewest` is its size.
+The **suspects** are the measurements that are in some remedy, in the order recorded, and one is
+`certain` if it's in them all. If a remedy would take more than 3, `fewest` is null and there are no
+suspects.
+
+Here the three comparisons tie, so the technician repeats two of them, which leaves one suspect. The
+agronomist tries the proposal without it, sees that no offset rests on it, and withdraws it.
+
+```sh
 compare $reference 22 $north 24
 compare $reference 22 $south 23
 suspect=$(send $agronomist GET "/suspects?$summer" | field id)
-
-# Without it, the proposal would be -1.00, give or take 0.70. No offset in use rests on it.
 send $agronomist GET "/probes/$south/proposal?$summer&without=$suspect"
 send $agronomist GET /measurements/$suspect/cases
-
 send $agronomist POST /measurements/$suspect/withdraw '{"reason":"23 was typed as 32"}'
 send $agronomist POST /cases/$id/approve '{"offset":-1,"uncertainty":0.7}'
 ```
+```json
+{"verdict":"supported","offset":-1.00,"uncertainty":0.70}
+{"items":[],"next":null}
+{"withdrawn":{"reason":"23 was typed as 32"}}
+{"status":"closed","approval":{"offset":-1.00,"uncertainty":0.70,"changed_days":[]}}
+```
 
-Withdrawing revokes nothing. So if the measurement does have cases, revoke or replace each of them.
+## Warnings
+
+### Before you withdraw a suspect
 
 - **Suspects are only the simplest explanation.** Two comparisons that share a mistake can outvote
   a correct one, which is then `certain`. Check the field notes, since a withdrawal is final.
 - **A tie calls for a fresh comparison.** Withdrawing the wrong suspect clears the loop, but can
   leave the error in an offset.
-- **A mistake that's on no loop can't be found,** since nothing disagrees with it. Nor can one
-  that's within the uncertainty of every loop that it's on.
+- **A mistake that's on no loop can't be found.** Nor can one that's within the uncertainty of every
+  loop that it's on.
+- **Withdrawing revokes nothing.** If the measurement has cases, revoke or replace each of them.
 
 ### Sending a measurement again
 
-**A comparison or a calibration that's sent twice counts twice,** since a resend can't be told from a
-fresh one with the same values. A mistake that's resent can then outvote the right one, and make that
-the `certain` suspect. So give each measurement a key of its own, such as a UUID, in the
-`idempotency-key` header. After a timeout, send the very same request with the same key:
+**A measurement that's sent twice counts twice,** so a mistake that's resent can outvote the right
+one. Give each measurement a key of its own, such as a UUID, in the `idempotency-key` header, and
+after a timeout send the very same request with the same key. If one did go in twice, have an
+agronomist withdraw the copy.
 
-```sh
-for try in 1 2; do
-  curl -s "$url/comparisons" -H "Authorization: Bearer $technician" \
-    -H 'idempotency-key: south-2026-06-11-1' --json '{"date":"2026-06-11","uncertainty":0.5,
-    "first":{"probe":"'$reference'","reading":22},"second":{"probe":"'$south'","reading":23}}'
-done
-```
-
-- A repeat saves nothing, and gets the first reply, with the same id. If the sender's role has been
-  set or taken away since, it gets 409 `already_done` instead.
+- A repeat saves nothing, and gets the first reply. If the sender's role has been set or taken away
+  since, it gets 409 `already_done` instead.
 - **A key lasts 24 hours from its first use,** through restarts and new logins. After that a repeat
   counts again, so look in `/probes/:id/measurements` first.
 - A key is its sender's own, and doesn't stop another technician from entering the same values.
 - Another request under the same key gets 409 `key_reused`, even if only its spacing differs.
 
-If a measurement did go in twice, have an agronomist withdraw the copy.
-
 ### Giving someone a role
 
 Anyone can join, and two names can look alike, such as "ann" and "ann" with a Cyrillic first letter.
-**So never go by the name in `/people` alone.** Get from each person, face to face or in another way
-that you trust, the `id` that they were shown on joining or logging in, and give the role to that id.
-Ask for just the `id`, since the `token` beside it would let you act as them.
+**So never go by the name in `/people` alone.** Ask each person, in a way that you trust, for the
+`id` that they were shown on joining or logging in, and give the role to that id. Don't ask for the
+`token` beside it, which would let you act as them.
 
 ### Replacing the administrator
 
-Only the administrator who was added last can list members or change a role, even in data that had
-several. Each earlier one is an ordinary member, with old tokens too, and keeps any role until it's
-taken away. **Starting with a name that a member already has, or with none, changes nothing, not even
-a password.** So if the administrator has left, or their password has leaked:
+Only the administrator who was added last is in control. Each earlier one is an ordinary member, and
+keeps any role. **Starting with a name that a member already has, or with none, changes nothing, not
+even a password.** So if the administrator has left, or their password has leaked:
 
 1. Restart with an `ADMIN_NAME` that no member has, even in other capitals, and a new
    `ADMIN_PASSWORD` of at least 8 characters.
@@ -143,11 +209,6 @@ a password.** So if the administrator has left, or their password has leaked:
    still work. Check everyone else's role too, as whoever had that account could hand them out.
 
 ## Routes
-
-Moisture is in percent, from 0 to 100, with up to two decimal places. An offset is added to a raw
-reading, and an uncertainty is above 0. Dates and times are the farm's own, and a span includes both
-of its ends. *Staff* are technicians and agronomists. A farmer sees only their own probes and cases,
-and what a case's basis shows of probes that are no farmer's.
 
 | Route | Who | What it does |
 |-|-|-|
@@ -164,7 +225,7 @@ and what a case's basis shows of probes that are no farmer's.
 | `POST /measurements/:id/withdraw` | agronomist | Sets one aside, with a `reason` |
 | `GET /measurements/:id/cases` | staff | Lists the cases whose approved chain has it, and whose offset is still in use |
 | `GET /probes/:id/proposal?from&through&without` | staff | Gives a `verdict` of `supported`, `contradicted` or `no_chain`, with the chain and any loop |
-| `GET /contradictions?from&through&without` | staff | Shows one disagreeing loop from each group of interlocking loops |
+| `GET /contradictions?from&through&without` | staff | Shows one disagreeing loop from each group that has one |
 | `GET /suspects?from&through&without` | staff | Names the measurements that may be at fault in each of those groups |
 | `POST /cases` | staff | Opens a case for a probe and a span |
 | `GET /cases?probe&status`, `/cases/:id` | staff, farmer | Shows cases. One approved case also has its `basis`. For one case, staff also get its approved `chain`, and today's verdict as `review` |
@@ -174,32 +235,12 @@ and what a case's basis shows of probes that are no farmer's.
 | `POST /cases/:id/acknowledge` | its farmer | Closes a case, given exactly the listed `days` |
 | `GET /healthz` | anyone | Says that the server is up |
 
-A case is `open`, `rejected`, `awaiting_farmer` or `closed`. A list that has a `next` takes it as
-`?cursor=`, and a `limit` of up to 1,000. An error is `{"error": code, "message": text}`. A body may
-be 64 KiB, which is about 1,200 readings, and an acknowledgment may be 2 MB.
+An error is `{"error": code, "message": text}`. A list that has a `next` takes it back as
+`?cursor=`.
 
-A `basis` has an entry for each measurement of the approved chain, from the laboratory to the case's
-probe, and no ids. It stays the same whatever happens after the approval.
-- A `kind` of `calibration` has the probe's `name`, and its `certificate`, `valid`, `offset` and
-  `uncertainty`.
-- A `comparison` has its `date` and `uncertainty`, and the sides `from` and `to`, each with a `name`
-  and a `reading`. `from` is the one nearer the laboratory.
-- **A farmer isn't shown another farmer's probe.** Its side of a comparison is `{}`, and its
-  calibration has only `kind`, `valid` and `uncertainty`. Staff see everything.
-
-Revoking replies 201 with a new case. That has `revokes`, the old case's id, and `revocation`, with
-its `reason`, `changed_days` and `signed`. If it lists any days, it waits for the farmer as an
-approval does. The old case stays as it was, and gains `revoked_by`.
-
-That reply alone also has `cleared`: the dates on which the approval applied until then, with or
-without readings, in the form of `applies`. **If it's `[]`, nothing was taken back.** Any other date
-of the span was taken by a later approval, and keeps that one's offset unless it's revoked too.
-
-A *remedy* is a smallest set of a group's measurements whose withdrawal would leave no disagreeing
-loop in it. Each item of `/suspects` has the group's `contradiction`, the size of a remedy as
-`fewest`, and as `suspects` every measurement that's in one, in the order recorded. A suspect is
-`certain` if it's in them all. If a remedy would take more than 3, `fewest` is null and there are no
-suspects.
+A farmer sees only their own probes and cases. A basis also shows them the probes that are no
+farmer's, but **not another farmer's probe.** Its side of a comparison is `{}`, and its calibration
+has only `kind`, `valid` and `uncertainty`. Staff see everything.
 
 `without` is optional, and takes 1 to 20 measurement ids, separated by commas. The reply is what it
 would be if those had been withdrawn, and nothing is saved. An id that names no measurement gets 400
@@ -208,157 +249,75 @@ would be if those had been withdrawn, and nothing is saved. An id that names no 
 A measurement's cases are ordered, paged and shown as in `/cases`. Each also has `applies`, the
 spans that its offset still corrects.
 
+Revoking replies 201 with a new case, which has the old one's id as `revokes`, and a `revocation`
+with its `reason`, `changed_days` and `signed`. If it lists any days, it waits for the farmer. The
+old case stays as it was, and gains `revoked_by`. That reply alone also has `cleared`, the spans
+that the offset corrected until then, with or without readings. **If that's `[]`, nothing was taken
+back.** Any other date of the span was taken by a later approval, and keeps that one's offset unless
+it's revoked too.
+
 ## Limits
 
 - Only comparisons inside a span are checked against each other. So before trusting a narrow span,
   the agronomist should look at `/contradictions` for wider dates.
-- A recalibration that disagrees with the certificate before it blocks spans that touch both, and
+- A recalibration that disagrees with the certificate before it blocks the spans that touch both, so
   those have to be split.
+- A body may be 64 KiB, which is about 1,200 readings, and an acknowledgment may be 2 MB. A name may
+  be 200 bytes, a reason 4,000, and a page's `limit` 1 to 1,000.
+- All data is held in memory as well as on disk. With 5,000 probes, 100,000 comparisons and a
+  million readings, the server used 220 MB. Every approval also keeps its chain for good, at about
+  260 MB for a million steps of chain. **Once the data fills three quarters of the server's memory,
+  writes get 507, and that includes revocations.** Advice can still be read. Restart with more
+  memory, or with a higher `STET_MEMORY` if that's what limits it.
+- An approval that needs over about a second gets 422, and has to be split into shorter spans. With
+  100,000 comparisons and a million readings in its span, one took about 0.35 s. A probe's other
+  approvals add little, and with 10,000 of them it took about 0.01 s.
+- A revocation has the same second, and can't be split. It takes about 0.12 s for each million
+  readings in its span, so there's time for at least 6 million. If later approvals have cut the span
+  into pieces, the time grows as the square of their number, and 10,000 took 0.2 to 0.3 s. Past the
+  second it gets 422, but the offset can still be replaced.
+- `/suspects` gets 3 s of CPU time. Past that, or a request's memory, it gets 422 `too_much_work`,
+  and never part of a list. Three mistakes among 100,000 comparisons took 0.2 s, but three long
+  loops in one group took 1 s at 40 comparisons each, and were refused at 300. A shorter span or a
+  fresh comparison across a loop cuts the work.
+- A measurement's cases are found by reading through all cases. With 9,000 approvals of one probe in
+  use, a page of 100 took 0.25 s.
+- A basis isn't paged. With the longest names, a chain of 5,000 probes is 2.6 MB, one of 50,000 was
+  still shown, and at 100,000 the staff's reply got 507.
 
-All data is held in memory as well as on disk. With 5,000 probes, 100,000 comparisons and a million
-readings of one probe in one span, the server used 220 MB, and an approval took about 0.35 s. One
-that needs over about a second is refused with 422, and has to be split into shorter spans.
-Comparisons outside the span add nothing to that time.
+## What's proved, and what's only tested
 
-The length of a probe's other approved chains adds nothing to the work of its advice, an approval or
-a revocation. Their number adds a little: with 10,000, each of those took about 0.01 s. But every
-approval keeps its chain for good, and a million links in all take about 260 MB. **Once the data
-fills three quarters of the server's memory, writes get 507, and that includes revocations.** Advice
-can still be read. Restart with more memory, or a higher `STET_MEMORY` if that's what limits it.
+`stet prove --thorough` runs the proofs, and `stet test --thorough --scripts` runs the tests. The
+numbers below are those of the rules in [NOTES.md](NOTES.md), which also has the finer points.
 
-A revocation takes about 0.12 s for each million of its probe's readings in the span. It has the same
-second to work in, which is enough for at least 6 million, and its span can't be split. It's also
-slower if later approvals have cut that span into pieces: 10,000 took 0.2 s, and the time grows as
-the square of their number. Past the second it gets 422, though the offset can still be replaced.
+The proofs trust the store, and trust each handler to pass on the real caller. They cover requests
+that finish, and each change as it's saved, but not older rows or how long a reply takes. A server
+that refused everything would pass most of them, so only tests show that a valid request is
+accepted.
 
-`/suspects` gets 3 s of CPU time. Past that, or a request's memory, it's refused with 422
-`too_much_work`, and never gives part of a list. With three mistakes, 500 comparisons of 200 probes
-took under 0.01 s, and 100,000 of 5,000 took 0.2 s. What's slow is several mistakes on long loops
-with no comparisons across them: three loops of 40 in one group took 1 s, and three of 300 were
-refused. A shorter span or a fresh comparison across a loop cuts the work.
+The three searches, for a chain, for the loops that it relies on and for one that disagrees, aren't
+proved. Each has its answer **checked on every call**, and a wrong one would get 500 and save
+nothing. A proof that's marked † rests on these checks: that the chain is unbroken and adds up, that
+what's left out of the search for loops is on no chain to the probe, and that this search ends with
+offsets that fit every measurement or with a loop that disagrees.
 
-A measurement's cases are found by reading through all cases, and each one that's listed is checked
-against its probe's later approvals. With 9,000 approvals of one probe in use, a page of 100 took
-0.25 s.
+| Rule | What's proved | What's only tested |
+|-|-|-|
+| 1. Chains | An approved chain runs unbroken from the laboratory to the probe, through measurements as they were recorded, none of them withdrawn at the time. Its calibration covers the span, and the day of each of its comparisons.† | A chain is found whenever there is one, and it's the least uncertain. |
+| 2. Offsets | An approved offset and its uncertainty are the chain's sums. If each measurement is as good as it says and no probe drifted, the true offset is within that uncertainty.† | An approval that names another offset or uncertainty is refused. |
+| 3. Loops | No offset is approved while a loop disagrees that shares a measurement with any chain to the probe. That covers chains and loops that pass no probe twice, among the span's measurements that haven't been withdrawn. A loop that blocks a proposal really does disagree.† | A loop off to one side blocks nothing. `/contradictions` shows a loop from each group that has one. |
+| 4. Records | A reading or a probe is never altered or removed. A measurement names registered probes, and can only be withdrawn, once, by an agronomist. | Only a technician records. A refused batch names the right reading. A measurement that's resent under its key within a day counts once. |
+| 5. Changed days | An approval or a revocation lists exactly the days whose advice it changes, given each day's driest reading at that moment, in order and with the right `was` and `now`. Only the probe's farmer closes a case that lists any. | The farmer has to name exactly those days. The replies have those days, the offset and the right `status`. |
+| 6. Decisions | Only an agronomist decides or revokes, in their own name, and no decision is rewritten. Only an approval is revoked, once and for good, and together with a new case for its probe and span. | Of two decisions that race, only one counts. An approval or a revocation that meets a crash or a disk fault is saved whole or not at all. |
+| 7. Privacy | A farmer who asks for someone else's probe, readings, advice or case is refused just as for a made-up id, and no page of probes or cases has one. Apart from its basis, their own probe or case is shown from nothing but that stored probe and case. A basis hides a neighbor's names, readings, certificates and offsets, but not dates, uncertainties or places in the chain. | A farmer who reads a case isn't sent its stored `chain`, which can have a neighbor's ids and numbers. Their own readings, advice and cursors, and the refusals of other routes, don't depend on a neighbor's data. |
+| 8. Revoking | A day has the offset of the latest approval that covers it, or 0 if there's none or that one is revoked. Revoking changes no offset but on the dates that the approval corrected, and `cleared` is exactly those. | The advice and `cleared` reach the replies, and no other reply has `cleared`. |
+| 9. Suspects | Given a group, `fewest`, the suspects and `certain` are as described above, and withdrawing a suspect leaves one fewer to withdraw.† | The evidence is split into the right groups, and each suspect is shown as it's stored. An ordinary season gets its answer, and too much work gets 422. |
+| 10. `without` | It uses just the measurements that really withdrawing would leave. Rule 3 is about the stored ones, so it lets no approval past. | Its ids are read and refused rightly, and its reply is the one that follows a real withdrawal. |
+| 11. A measurement's cases | A case qualifies just when its approved chain has the measurement and its offset still corrects some date. `applies` is exactly those dates. Any offset but 0 comes from a case that applies on that day. | The pages reach every such case, and send `applies` on. |
+| 12. Basis | `GET /cases/:id` has one just when the case has an approval, and `/cases` never does. It has the approved chain's recorded values in order, and stays the same while its reader's role does. | It's written rightly as JSON, and no other reply has one. |
+| 13. Administrator | Only an administrator changes roles. | Only an administrator lists members. The one who was added last is the only one, even after a crash. NOTES.md has one exception. |
+| 14. Work | Nothing is proved. | A probe's other chains don't slow its advice, approvals or revocations. A review's work is in proportion to its span's measurements. |
 
-A basis isn't paged. For a chain of 5,000 probes with the longest names, it's 2.6 MB and took under
-0.01 s. With such names, a chain of 50,000 was still shown, but at 100,000 the staff's reply, which
-also has `chain` and `review`, ran out of memory and got 507.
-
-## What's proved, and what isn't
-
-The proofs trust the store. They're about requests that finish, and a server that refused everything
-would pass most of them, so it's tests that show that a valid request is accepted. A rule covers each
-change as it's saved, and doesn't look back at older rows.
-
-**Proved for every route,** and checked again as each change is saved:
-- A raw reading or a probe is never altered or removed.
-- A calibration or a comparison names only registered probes. Once saved, it can only be withdrawn,
-  once, by an agronomist.
-- Only an agronomist decides a case, and the decision names them and is never rewritten.
-- Only an agronomist revokes, in their own name. Only an approval is revoked, once and for good, and
-  together with a new case for its probe and span. Its approval, chain and status stay as they were.
-- A case that lists changed days, even a revocation, is closed only by its probe's farmer.
-- An approved chain runs unbroken from the laboratory to the probe, with the values, uncertainties
-  and dates that were recorded. None of its measurements had been withdrawn when it was approved,
-  though one may be later. The offset and its uncertainty are their sums. Its calibration covers the
-  whole span, and the day of each of its comparisons. This rests on the first check below.
-
-**Proved for every route,** and not checked again as it's saved:
-- No offset is approved while a loop disagrees that shares a measurement with any chain to its probe.
-  That covers every stored measurement that overlaps the span and hasn't been withdrawn. A chain or
-  a loop passes no probe twice. This rests on the second and third checks below.
-- An approval lists exactly the days in its span whose advice it changes, once each and in order,
-  with the right `was` and `now`. That's judged by each day's driest reading and its offset at the
-  moment of approval. A reading that arrives later adds no day to the list.
-- A revocation sets the offset to 0 on the days that its approval covers and no later one does. Every
-  other day, of every probe, keeps its offset. It lists exactly the days whose advice that changes,
-  judged in the same way.
-- Nothing that happens after an approval changes the basis that someone is shown, unless their own
-  role changes.
-
-**Proved of what a farmer reads,** trusting each handler to pass on the real caller:
-- Asking for someone else's probe, readings, advice or case gets just the refusal that a made-up id
-  does, whatever is stored.
-- No page of probes or cases has someone else's on it.
-- `GET /cases/:id` has a basis just when the case has an approval, and `/cases` never has one. It
-  shows the approved chain's measurements in order, with the names and values that were recorded,
-  and with `from` nearer the laboratory. This holds for staff too.
-- A farmer's basis leaves out the names, readings, certificates and offsets of other farmers' probes,
-  and nothing else. It does show where such a probe is in the chain, and its measurements' dates and
-  uncertainties.
-- Outside the basis, the reply to `GET /probes/:id` or `/cases/:id` is made from nothing but that
-  probe, that case and the farmer's role. But a stored case includes its `chain`, which can have a
-  neighbor's probe ids, calibration offset and differences in readings. **That a farmer isn't sent
-  the `chain` is only tested.** They're meant to see its totals, the offset and its uncertainty.
-- The function that prepares a case for a reply copies its approved offset, uncertainty and changed
-  days faithfully. It does the same for a revocation's days, and calls the revocation
-  `awaiting_farmer` until any are acknowledged. That the routes send those on unchanged, and that an
-  approved case shows the right `status`, is only tested.
-
-None of that covers what a farmer could learn from how long a reply takes.
-
-**Proved of the arithmetic:**
-- A day's offset is that of the latest approval that covers it. It's 0 if there's none, or if that
-  one has been revoked.
-- A revocation's `cleared` is exactly the dates that the approval corrected just before, in order,
-  with no two spans touching, and afterward it corrects none. That the route sends it on unchanged
-  is only tested.
-- If each measurement is as good as it says, and the probes didn't drift during the span, no loop
-  disagrees, and the true offset is within the uncertainty of the one that's proposed. That rests on
-  the first check below.
-- A loop that blocks a proposal is made of the span's measurements, and really does disagree. That
-  rests on the third check below.
-
-**Proved of tracking down a mistake:**
-- Given a group, `fewest` is the size of a remedy, and is null just when that's over 3. The suspects
-  are exactly the measurements in some remedy, once each and in order of id, and are `certain` just
-  when they're in every one. Withdrawing one leaves one fewer to withdraw from the rest of its
-  group. This rests on the third check below. Splitting the evidence into groups is only tested.
-- Trying a withdrawal uses just the measurements that would be left after really withdrawing. The
-  rule above on approvals and loops is about the stored ones, so no trial gets past it.
-- A case qualifies for a measurement's list just when its approved chain has that measurement and
-  its offset still applies on some date. `applies` is exactly those dates, in order, with no two
-  spans touching. Any offset but 0 that a day has comes from a case that applies on it. That the
-  pages reach every such case is only tested.
-
-**Checked on every call.** The three searches aren't proved. Each checks its own answer, and if that
-were wrong, the request would get 500 and save nothing.
-1. The chain that was found is unbroken, has the right dates, and adds up.
-2. Each measurement that's left out of the search for loops is on no chain to the probe.
-3. That search ends with offsets that fit every measurement in it, or with a loop that disagrees.
-
-**Only checked as each change is saved:**
-- Only the administrator changes roles.
-- No probe has the laboratory's id, so a comparison can't pose as a calibration.
-- A new approval sorts after its probe's earlier ones, so that it's the one that applies.
-
-**Only tested:**
-- That the administrator who was added last is the only one, over generated starts and joins, and
-  with crashes and disk faults during a start. NOTES.md has one exception, for older data that was
-  written while the clock was set back.
-- That a chain is found whenever there is one, that it's the least uncertain, that a loop off to one
-  side blocks nothing, and that `/contradictions` shows a loop from each group that disagrees. These
-  are compared with trying every chain and loop of small generated networks.
-- That `/suspects` has the groups of `/contradictions`, and shows each suspect as it's stored. That
-  an ordinary season gets its answer, over generated seasons, and that too much work gets 422.
-- That `without` is read and refused rightly, and that the reply is the very one that follows a real
-  withdrawal, over generated comparisons.
-- That a review's work is in proportion to the span's measurements, on generated networks with long
-  loops, and doesn't grow with comparisons on other dates.
-- That the work of a probe's advice, approvals and revocations doesn't grow with its other cases'
-  chains or changed days, over generated cases, and on the built server with 300 chains of 4,990.
-- That the advice and the changed days reach the farmer's replies, and `applies` and `cleared` reach
-  the staff's. Those are compared with a plain calendar, over generated readings, approvals,
-  revocations and restarts. That no other reply has `cleared`.
-- That a farmer's cursors and page sizes, their own readings and advice, and the refusals of writes
-  and of staff's routes don't depend on another farmer's data. Every route but those for joining and
-  logging in and out is asked before and after that data changes, and has to reply the same.
-- How a basis is written as JSON. That the replies to approving and acknowledging, and a
-  measurement's cases, have no basis.
-- That an approval is refused if the agronomist names another offset or uncertainty, and that a
-  refused batch names the right reading.
-- That a comparison or a calibration counts once if it's resent under its key within a day, even in
-  a race or after a crash, and twice otherwise.
-- Who may record what, that the farmer has to name exactly the listed days, and the other replies.
-- Requests that race, and crashes and disk faults during an approval or a revocation.
+Two more rules aren't proved, but are **checked as each change is saved**. No probe has the
+laboratory's id, so a comparison can't pose as a calibration. And a new approval sorts after its
+probe's earlier ones, so it's the one that applies.
