@@ -1,6 +1,6 @@
 import tasks
 import server/scenarios { kill, start }
-import ./cooperative { Cooperative, acknowledgment, appoint, body }
+import ./cooperative { Cooperative, acknowledgment, appoint, body, with_cooperative }
 import ./plot { with_plot }
 
 with scenarios
@@ -150,11 +150,14 @@ test "Fay isn't shown the certificate of Gus's probe, or the offset that would g
   })
 }
 
+// This does without the plot, since a longer scene is tried in fewer orders.
 test "a basis that's read during a withdrawal, a revocation and an acknowledgment is the same" {
-  with_plot(reference_offset: "0.3", (coop, plot) => {
-    comparison = plot.compare("RN")
-    _ = coop.send_readings(plot.north, [("2026-06-02", "06:00", "21")])
-    (path, days) = (coop.approved_case(plot.north, "-1.7"), acknowledgment(["2026-06-02"]))
+  with_cooperative(coop => {
+    (reference, _) = coop.certified_reference("0.3")
+    north = coop.field_probe("north")
+    comparison = coop.compare((reference, "22"), (north, "24")).text_at("id")
+    _ = coop.send_readings(north, [("2026-06-02", "06:00", "21")])
+    (path, days) = (coop.approved_case(north, "-1.7"), acknowledgment(["2026-06-02"]))
     _ = simulate(only: [], () => tasks.map_index(4, i => match i {
       0 => expect coop.withdraw(comparison).status() == 200
       1 => expect coop.revoke(path).status() == 201

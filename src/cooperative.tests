@@ -129,10 +129,18 @@ pub fn Cooperative.open_case(
   "/cases/" + @tom.post("/cases", body("'probe':'{probe}','span':{span}")).text_at("id")
 }
 
+// Registers a reference with a certificate for the year, and returns the ids of both.
+pub fn Cooperative.certified_reference(self, offset: Str = "0") -> (Text, Text) {
+  reference = @spare_probe("reference")
+  certified = @calibrate(reference, offset)
+  expect certified.status() == 201
+  (reference, certified.text_at("id"))
+}
+
 // Returns one of the farmer's probes, which reads 2 too high, and the reference that showed that.
 pub fn Cooperative.traced_probe(self, name: Str, farmer: Person? = none) -> (Text, Text) {
-  (probe, reference) = (@field_probe(name, farmer), @spare_probe("reference"))
-  expect @calibrate(reference, "0").status() == 201
+  probe = @field_probe(name, farmer)
+  (reference, _) = @certified_reference()
   expect @compare((probe, "24"), (reference, "22")).status() == 201
   (probe, reference)
 }

@@ -14,10 +14,10 @@ pub data Plot {
 
 pub fn with_plot(reference_offset: Str = "0", scene: fn(Cooperative, Plot)) {
   with_cooperative(coop => {
-    reference = coop.spare_probe("reference")
+    (reference, certificate) = coop.certified_reference(reference_offset)
     scene(coop, Plot {
       coop,
-      certificate: coop.calibrate(reference, reference_offset).text_at("id"),
+      certificate,
       reference,
       north: coop.field_probe("north"),
       south: coop.field_probe("south"),
